@@ -1,0 +1,67 @@
+// The grid that the hotel stands on, and the shapes that are laid over it.
+import ./shape { Shape }
+import ./vector { Vector }
+
+pub const columns = 173
+pub const rows = 117
+pub const cell_count = columns * rows
+
+// Depths are whole thousandths of a cell, so that every machine melts them alike.
+pub const depth_per_cell = 1000
+pub const deepest = 6 * depth_per_cell
+pub type Depth = Int where -deepest <= it <= deepest
+
+pub data Cell { x: Int, y: Int }
+
+pub fn Cell.nearest(point: Vector) -> Cell {
+  Cell {
+    x: point.x.round().to_int_clamped(0, columns - 1),
+    y: point.y.round().to_int_clamped(0, rows - 1),
+  }
+}
+
+pub fn Cell.at_index(index: Int) -> Cell { Cell { x: index % columns, y: index / columns } }
+
+pub fn Cell.index(self) -> Int { @y * columns + @x }
+
+pub fn Cell.center(self) -> Vector { Vector(F64(@x), F64(@y)) }
+
+// A region of any outline, such as the ice or the puddles. Each cell holds how deep inside the
+// region it is, or how far outside if that's negative, so an edge can lie between two cells.
+pub data Field { depths: List<Depth> } where depths.size == cell_count
+
+pub fn Field.empty() -> Field { Field { depths: List<Depth>.filled(cell_count, -deepest) } }
+
+pub fn Field.depth(self, x: Int, y: Int) -> Depth { @depths[y * columns + x] }
+
+pub fn Field.covers(self, point: Vector) -> Bool { @depths[Cell.nearest(point).index()] > 0 }
+
+pub fn Field.add(edit self, shape: Shape) {
+  for (index, depth) in depths_near(shape) { @depths[index] = max(@depths[index], depth) }
+}
+
+pub fn Field.carve(edit self, shape: Shape) {
+  for (index, depth) in depths_near(shape) { @depths[index] = min(@depths[index], -depth) }
+}
+
+pub fn Field.union(self, other: Field) -> Field {
+  claim every i in 0..cell_count { result.depths[i] == max(@depths[i], other.depths[i]) }
+
+  Field { depths: List<Depth>.filled_by(cell_count, i => max(@depths[i], other.depths[i])) }
+}
+
+// The index and the depth of each cell that's near enough to a shape for it to matter.
+fn depths_near(shape: Shape) -> List<(Int, Depth)> {
+  margin = F64(deepest / depth_per_cell)
+  reach = Vector(shape.width / 2.0 + margin, shape.height / 2.0 + margin)
+  (first, last) = (Cell.nearest(shape.center - reach), Cell.nearest(shape.center + reach))
+  var found = List<(Int, Depth)>()
+  for y in first.y..=last.y {
+    for x in first.x..=last.x {
+      depth = shape.depth_at(F64(x), F64(y)) * F64(depth_per_cell)
+      found.push((y * columns + x, depth.to_int_clamped(-deepest, deepest)))
+    }
+  }
+
+  found
+}

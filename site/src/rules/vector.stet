@@ -1,0 +1,23 @@
+// A place or a velocity on the floor plan. It's measured in cells, and y points south.
+pub data Vector { x: F64 = 0.0, y: F64 = 0.0 }
+pub Vector is vector
+
+pub fn Vector.new(x: F64, y: F64) -> Vector { Vector { x, y } }
+
+pub fn Vector.at_angle(angle: F64) -> Vector { Vector(angle.cos(), angle.sin()) }
+
+pub fn Vector.angle(self) -> F64 { @y.atan2(@x) }
+
+pub fn Vector.dot(self, other: Vector) -> F64 { @x * other.x + @y * other.y }
+
+pub fn Vector.length(self) -> F64 { @dot(self).sqrt() }
+
+pub fn Vector.distance_to(self, other: Vector) -> F64 { (other - self).length() }
+
+// A vector of zero has no direction, and stays zero.
+pub fn Vector.with_length(self, length: F64) -> Vector {
+  if @length() == 0.0 { self } else { self * (length / @length()) }
+}
+
+// The point that's this share of the way to another.
+pub fn Vector.toward(self, other: Vector, share: F64) -> Vector { self + (other - self) * share }
