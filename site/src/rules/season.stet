@@ -1,0 +1,40 @@
+// A hotel's last eight mornings.
+import ./blueprint
+import ./field { Field }
+import ./hotel { Hotel, Seed }
+import ./ice { is_within }
+import ./pathfinding { Terrain }
+import ./round { Round }
+import ./thaw { Day, Stage, morning_count }
+
+pub type Season { pub readonly building: Hotel, pub readonly stages: List<Stage>, furniture: Field }
+  claim @stages.size == morning_count
+  // Ice never grows back.
+  claim every later in 0..@stages.size {
+    every earlier in 0..later { is_within(@stages[later].ice, @stages[earlier].ice) }
+  }
+
+// All that matters to a skater on one morning.
+pub data Morning { day: Day, round: Round, puddles: Field, terrain: Terrain }
+
+// This can't reach the clock, chance or anything else outside, so a seed always melts the same way.
+pub fn Season.new(seed: Seed) -> Season uses nothing {
+  building = blueprint.design(seed)
+  Season { stages: thaw.thaw(building), furniture: building.furniture(), building }
+}
+
+pub fn Season.morning(self, day: Day) -> Morning {
+  // The round is checked against all of this morning's ice.
+  claim is_within(@stages[day].ice, result.round.obstacles)
+
+  stage = @stages[day]
+  obstacles = stage.ice.union(@furniture)
+  terrain = Terrain(obstacles, stage.puddles)
+  kitchen = @building.kitchen.spot()
+  Morning {
+    day,
+    round: Round(obstacles, kitchen, @building.guests, terrain.survey(kitchen)),
+    puddles: stage.puddles,
+    terrain,
+  }
+}
