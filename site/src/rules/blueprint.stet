@@ -148,7 +148,7 @@ fn light_stoves(edit rng: Rng, kitchen: Room, bedrooms: [Room]) -> List<Heat> {
 fn let_sun_in(edit rng: Rng, plugs: [Shape], middle: [Room]) -> List<Heat> {
   var targets = plugs.map(it => it.center) + middle.map(back_wall)
   rng.shuffle(edit targets)
-  powers = [2.1, 1.1, 0.7, 0.5, 0.36, 0.27]
+  powers = [3.6, 1.6, 0.85, 0.55, 0.38, 0.27]
   List.filled_by(targets.size, i => Heat { center: targets[i], reach: 12.0, power: powers[i] })
 }
 

@@ -1,0 +1,27 @@
+import ./season { Season }
+import ./thaw { morning_count }
+
+// The rooms in order. A round is the same in both directions, so this gives the lesser of the two.
+fn room_order(today: Morning) -> List<Int> {
+  rooms = skate_round(today).deliveries().map(it => today.round.stops[it.stop].guest.room.number)
+  if rooms < rooms.reversed() { rooms } else { rooms.reversed() }
+}
+
+test "the cheapest tour doesn't just go to the nearest place" {
+  costs: List<List<Int>> = [[0, 1, 2, 9], [9, 0, 9, 1], [9, 1, 0, 9], [1, 9, 9, 0]]
+  expect cheapest_tour(costs, [0]) == Tour { order: [0, 2, 1, 3, 0], cost: 5 }
+}
+
+test "every round can really be skated, well inside a minute" {
+  set_time_limit(120s)
+  season = Season(each(1..=12))
+  for day in 0..morning_count {
+    expect skate_round(season.morning(day)).time() is some(400..=2500)
+  }
+}
+
+test "the thaw changes the best order of the rooms" {
+  set_time_limit(120s)
+  season = Season(each(1..=12))
+  expect Set.of(List.filled_by(morning_count, day => room_order(season.morning(day)))).size > 1
+}
