@@ -50,6 +50,21 @@ pub fn Field.union(self, other: Field) -> Field {
   Field { depths: List<Depth>.filled_by(cell_count, i => max(@depths[i], other.depths[i])) }
 }
 
+// The region as it is some share of the way to becoming another.
+pub fn Field.toward(self, other: Field, share: F64) -> Field {
+  parts = (share * 256.0).to_int_clamped(0, 256)
+  depths = List<Depth>.filled_by(cell_count, i => {
+    @depths[i] + (other.depths[i] - @depths[i]) * parts / 256
+  })
+
+  Field { depths }
+}
+
+// The part of the region that's at least this deep inside it.
+pub fn Field.core(self, margin: u16) -> Field {
+  Field { depths: List<Depth>.filled_by(cell_count, i => max(@depths[i] - Int(margin), -deepest)) }
+}
+
 // The index and the depth of each cell that's near enough to a shape for it to matter.
 fn depths_near(shape: Shape) -> List<(Int, Depth)> {
   margin = F64(deepest / depth_per_cell)

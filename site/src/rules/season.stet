@@ -38,3 +38,13 @@ pub fn Season.morning(self, day: Day) -> Morning {
     terrain,
   }
 }
+
+// The hotel at any moment, counted in days from the first morning.
+pub fn Season.stage_at(self, days: F64) -> Stage {
+  day = days.to_int_clamped(0, thaw.last_day - 1)
+  (before, after, share) = (@stages[day], @stages[day + 1], days - F64(day))
+  Stage {
+    ice: before.ice.toward(after.ice, share),
+    puddles: before.puddles.toward(after.puddles, share),
+  }
+}

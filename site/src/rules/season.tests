@@ -51,3 +51,12 @@ test "a seed melts the same way twice, and another seed melts differently" {
   expect fingerprint(Season(77)) == fingerprint(Season(77))
   expect fingerprint(Season(78)) != fingerprint(Season(77))
 }
+
+test "the moments between mornings meet each morning, and gain no ice either" {
+  season = Season(77)
+  for day in 0..morning_count { expect season.stage_at(F64(day)) == season.stages[day] }
+  for step in 0..21 {
+    (earlier, later) = (season.stage_at(F64(step) / 3.0), season.stage_at(F64(step + 1) / 3.0))
+    expect later.ice != earlier.ice and later.ice.union(earlier.ice) == earlier.ice
+  }
+}

@@ -1,0 +1,32 @@
+// The canvas, and the loop that paints it.
+import browser
+import ./draw/camera { Camera }
+import ./draw/scenery { Scenery }
+import ./game
+import ./rules/vector { Vector }
+
+pub view Rink() {
+  <canvas role="img" aria-label="The hotel from above" on.mount={await animate(element)}></canvas>
+}
+
+fn animate(canvas: HTMLCanvasElement) {
+  pen = canvas.get_context("2d") else return
+  var backdrop = Scenery()
+  loop {
+    _ = await Window.next_frame()
+    backdrop.draw(pen, Camera.overview(fit(canvas)), game.season, 3.0)
+  }
+}
+
+// Gives the canvas a pixel for each of the screen's, and returns its size on the page.
+fn fit(canvas: HTMLCanvasElement) -> Vector {
+  size = Vector(max(F64(canvas.client_width), 1.0), max(F64(canvas.client_height), 1.0))
+  pixels = size * min(window.device_pixel_ratio, 2.0)
+  (width, height) = (pixels.x.to_int_clamped(1), pixels.y.to_int_clamped(1))
+  if canvas.width != width or canvas.height != height {
+    canvas.width = width
+    canvas.height = height
+  }
+
+  size
+}
