@@ -1,6 +1,69 @@
 @import "stet/look";
 
-@palette { color: #ffc757; gray: cool }
+@palette { color: #ffcd5c; gray: cool }
 
-.stage { height: 100dvh }
-.stage canvas { display: block; width: 100%; height: 100% }
+:root {
+  --font-heading: "Iowan Old Style", Palatino, Georgia, "Liberation Serif", serif;
+  --night: #101a33;
+  --dusk: #1c2a4d;
+  --frost: #b9d0ec;
+  --gold: #ffcd5c;
+  --mint: #7ef0ba;
+  --coral: #ff9c8f;
+}
+
+body, .game { background: var(--night) }
+h2 { font-family: var(--font-heading) }
+
+.game {
+  display: grid;
+  grid-template:
+    "header header" auto
+    "stage aside" minmax(0, 1fr)
+    "caption aside" auto / minmax(0, 1fr) 18.5rem;
+  height: 100dvh;
+}
+
+.game > header {
+  grid-area: header;
+  display: flex;
+  flex-wrap: wrap;
+  align-items: center;
+  justify-content: space-between;
+  gap: 0.25rem 1rem;
+  padding: 0.6rem 1.25rem;
+}
+
+h1 { margin: 0; font-size: 1.5rem; white-space: nowrap }
+h1 em { color: var(--mint); font-weight: 400 }
+
+.stage { grid-area: stage; position: relative; overflow: hidden; border-radius: 0 14px 14px 0 }
+.stage canvas { position: absolute; width: 100%; height: 100% }
+
+.game > aside {
+  grid-area: aside;
+  display: flex;
+  flex-direction: column;
+  gap: 1rem;
+  padding: 0.25rem 1.25rem 1rem;
+  overflow-y: auto;
+}
+
+.keys { margin-top: auto; color: var(--frost); font-size: 0.85rem }
+.keys dl { margin: 0 }
+.keys dl > div { padding-block: 0.2rem; border: 0 }
+
+@media (hover: none) and (pointer: coarse) {
+  .keys { display: none }
+}
+
+@media (max-width: 760px) {
+  .game {
+    grid-template: "header" auto "stage" 50svh "caption" auto "aside" auto / minmax(0, 1fr);
+    height: auto;
+  }
+
+  .game > header, .game > aside { padding-inline: 1rem }
+  h1 { font-size: 1.2rem }
+  .stage { border-radius: 0 }
+}

@@ -1,7 +1,60 @@
+import widgets/shortcuts { Command }
+import ./caption { Caption }
+import ./game
 import ./rink { Rink }
+import ./steering
+import ./ticket { Stopwatch, Ticket }
+
+type Shortcut = start_over | pause
+
+const commands = [
+  Command { id: Shortcut.start_over, label: "Start over", keys: "r" },
+  Command { id: Shortcut.pause, label: "Pause", keys: "p" },
+]
+
+var listener = shortcuts.Listener()
+
+fn press(key: KeyEvent) {
+  match @listener.press(key, commands) {
+    some(:start_over) => game.start_over()
+    some(:pause) => game.pause()
+    none => steering.press(key, game.phase == :skating)
+  }
+}
+
+task pause_when_away {
+  loop {
+    await Window.wait_for(["blur"])
+    game.pause()
+  }
+}
 
 view Page() {
-  <main class="game dark">
+  <main class="game dark" on.keydown={press(event)} on.keyup={steering.release(event)}>
+    <header><h1>"Room Service " <em>"Until Spring"</em></h1></header>
     <div class="stage"><Rink/></div>
+    <Caption/>
+    <aside>
+      <Stopwatch/>
+      <Ticket/>
+      <Keys/>
+    </aside>
   </main>
+}
+
+view Keys() {
+  <section class="keys" aria-label="Keys">
+    <dl class="shortcuts">
+      <div>
+        <dt>"Skate"</dt>
+        <dd>
+          <kbd class="shortcut">
+            for arrow in ["←", "↑", "↓", "→"] { <kbd>{arrow}</kbd> }
+          </kbd>
+        </dd>
+      </div>
+      <div><dt>"Brake"</dt><dd><shortcuts.KeyCaps keys="space"/></dd></div>
+    </dl>
+    <shortcuts.Sheet commands={commands}/>
+  </section>
 }

@@ -1,10 +1,53 @@
-import test_tabs { css, open_tab, wait }
+import test_tabs { css, wait }
+import ./playing { clock, color_of, headline, open_game, skate_round }
+import ./rules/season { Season }
+import ./rules/vector { Vector }
+import ./wording { seconds }
 
 with test_tabs
 
 test "the pillar of ice is drawn in the middle of the hall" {
-  tab = open_tab("/")
+  tab = open_game()
+  expect color_of(tab, Vector(86.0, 58.0)).r > 170 and color_of(tab, Vector(96.0, 58.0)).r < 120
+}
+
+test "the clock waits for the first push, and stops for a pause" {
+  tab = open_game()
+  wait(1s)
+  expect clock(tab) == "0.00"
+  tab.key_down("a")
+  wait(1s)
+  tab.press("p")
+  tab.key_repeat("a")
+  wait(1s)
+  expect clock(tab) == "1.00" and headline(tab) == "Paused"
+  tab.key_down("up")
+  wait(500ms)
+  expect clock(tab) == "1.50" and headline(tab) == "5 rooms to go"
+}
+
+test "a key that's still held doesn't start the next run" {
+  tab = open_game()
+  tab.key_down("down")
+  wait(1s)
+  tab.press("r")
+  tab.key_repeat("down")
+  wait(1s)
+  expect clock(tab) == "0.00"
+}
+
+test "a whole round ticks off each room, and gets a time" {
+  set_time_limit(5m)
+  (tab, morning) = (open_game(), Season(11).morning(0))
+  tab.resize(800, 500)  // A small canvas is quicker to paint.
   wait(100ms)
-  box = tab.bounding_box(css("canvas"))
-  expect tab.color_at(css("canvas"), box.width / 2.0, box.height / 2.0).r > 170
+  signs = morning.round.spots().map(spot => spot.center() + Vector(0.0, -2.2))
+  for sign in signs { expect color_of(tab, sign).r == 255 }
+
+  run = skate_round(tab, morning)
+  expect headline(tab) == "Served in {seconds(run.trail.size)} s"
+  expect tab.texts(css(".ticket i")) == (run.served_at + [run.time()]).map(it => seconds(it else 0))
+  for sign in signs { expect color_of(tab, sign).r < 250 }
+  wait(1s)
+  expect clock(tab) == seconds(run.trail.size)
 }

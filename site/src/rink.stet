@@ -3,7 +3,9 @@ import browser
 import ./draw/camera { Camera }
 import ./draw/scenery { Scenery }
 import ./game
+import ./picture
 import ./rules/vector { Vector }
+import ./steering
 
 pub view Rink() {
   <canvas role="img" aria-label="The hotel from above" on.mount={await animate(element)}></canvas>
@@ -12,9 +14,15 @@ pub view Rink() {
 fn animate(canvas: HTMLCanvasElement) {
   pen = canvas.get_context("2d") else return
   var backdrop = Scenery()
+  var last_frame = await Window.next_frame()
   loop {
-    _ = await Window.next_frame()
-    backdrop.draw(pen, Camera.overview(fit(canvas)), game.season, 3.0)
+    now = await Window.next_frame()
+
+    // A hidden tab gets no frames, so a long gap counts as a short one.
+    game.advance(min(now - last_frame, 100.0), steering.controls())
+    last_frame = now
+    backdrop.draw(pen, Camera.overview(fit(canvas)), game.season, F64(game.day))
+    picture.draw(pen, now / 1000.0)
   }
 }
 

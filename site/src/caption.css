@@ -1,0 +1,20 @@
+.caption {
+  grid-area: caption;
+  display: flex;
+  flex-wrap: wrap;
+  align-items: center;
+  align-content: center;
+  gap: 0.5rem 0.75rem;
+  /* There's room for the longest caption, so that the hotel doesn't jump as a run starts. */
+  min-height: 6rem;
+  padding: 0.5rem 1.25rem;
+}
+
+[role=status] { flex: 1 1 18rem }
+h2 { margin: 0; color: var(--gold); font-size: 1.35rem }
+p { margin: 0.15rem 0 0; color: var(--frost); font-size: 0.92rem; line-height: 1.35 }
+
+@media (max-width: 760px) {
+  .caption { min-height: 8.5rem; padding-inline: 1rem }
+  h2 { font-size: 1.1rem }
+}

@@ -1,0 +1,18 @@
+// Draws the state of play over the scenery.
+import ./draw/pen { Pen }
+import ./draw/signs
+import ./draw/waiter { Pose }
+import ./game
+
+pub fn draw(pen: Pen, seconds: F64) {
+  signs.draw(pen, game.morning.round, game.lap.run, 0.5 + 0.5 * (seconds * 4.0).sin())
+  waiter.draw(pen, player_pose(), waiter.livery)
+}
+
+fn player_pose() -> Pose {
+  Pose {
+    position: game.lap.run.position_at(game.shown_ticks),
+    heading: game.lap.skater.heading,
+    stride: if game.lap.skater.is_pushing { (game.shown_ticks / 5.0).sin() } else { 0.0 },
+  }
+}

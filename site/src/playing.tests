@@ -1,0 +1,70 @@
+// Ways for a page test to play the game.
+import math { pi }
+import test_tabs { BrowserTab, TestColor, css, open_blank_tab, role, wait }
+import ./rules/attempt { Attempt }
+import ./rules/head_waiter { Pilot }
+import ./rules/run { Run }
+import ./rules/season { Morning }
+import ./rules/skater { Controls }
+import ./rules/vector { Vector }
+
+// At ten frames a second, each frame is exactly five ticks.
+pub fn open_game(address: Str = "/") -> BrowserTab {
+  tab = open_blank_tab()
+  tab.set_frame_rate(10)
+  tab.visit(address)
+  wait(300ms)
+  tab
+}
+
+pub fn clock(tab: BrowserTab) -> Text { tab.texts(role(:timer)).join("") }
+
+pub fn headline(tab: BrowserTab) -> Text { tab.texts(css(".caption h2")).join("") }
+
+// Where a place in the hotel is on the canvas, while the whole hotel is in view.
+pub fn pixel_of(tab: BrowserTab, place: Vector) -> Vector {
+  box = tab.bounding_box(css("canvas"))
+  scale = min(box.width / 172.0, box.height / 116.0)
+  Vector(box.width, box.height) / 2.0 + (place - Vector(86.0, 58.0)) * scale
+}
+
+pub fn color_of(tab: BrowserTab, place: Vector) -> TestColor {
+  pixel = pixel_of(tab, place)
+  tab.color_at(css("canvas"), pixel.x, pixel.y)
+}
+
+// Skates a whole round by the keyboard. It steers by its own copy of the run, which it returns.
+pub fn skate_round(tab: BrowserTab, morning: Morning) -> Run {
+  pilot = Pilot(morning)
+  var lap = Attempt(morning.round), held = List<Text>()
+  while not lap.run.is_over() {
+    wanted = pilot.steer(lap, morning.round.obstacles)
+    exact = Vector.at_angle(((wanted.aim else 0.0) * 4.0 / pi).round() * pi / 4.0)
+    way = Vector(exact.x.round() + 0.0, exact.y.round() + 0.0)
+    keys = keys_for(way, wanted.is_braking)
+    for key in held.filter(it => not keys.has(it)) { tab.key_up(key) }
+    for key in keys.filter(it => not held.has(it)) { tab.key_down(key) }
+    held = keys
+    wait(100ms)
+    for _ in 0..5 {
+      lap.advance(Controls { ..wanted, aim: way.angle() }, morning)
+    }
+  }
+
+  for key in held { tab.key_up(key) }
+  lap.run
+}
+
+fn keys_for(way: Vector, is_braking: Bool) -> List<Text> {
+  var keys = List<Text>()
+  if way.x != 0.0 {
+    keys.push(if way.x < 0.0 { "left" } else { "right" })
+  }
+
+  if way.y != 0.0 {
+    keys.push(if way.y < 0.0 { "up" } else { "down" })
+  }
+
+  if is_braking { keys.push("space") }
+  keys
+}

@@ -1,0 +1,6 @@
+// How the page writes its figures.
+import ./rules/skater { ticks_per_second }
+
+pub fn seconds(ticks: Int) -> Text { (F64(ticks) / F64(ticks_per_second)).to_fixed(2) }
+
+expect seconds(0) == "0.00" and seconds(1563) == "31.26"
