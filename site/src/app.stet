@@ -1,4 +1,5 @@
 import widgets/shortcuts { Command }
+import ./calendar { Calendar }
 import ./caption { Caption }
 import ./game
 import ./rink { Rink }
@@ -31,7 +32,10 @@ task pause_when_away {
 
 view Page() {
   <main class="game dark" on.keydown={press(event)} on.keyup={steering.release(event)}>
-    <header><h1>"Room Service " <em>"Until Spring"</em></h1></header>
+    <header>
+      <h1>"Room Service " <em>"Until Spring"</em></h1>
+      <Calendar/>
+    </header>
     <div class="stage"><Rink/></div>
     <Caption/>
     <aside>

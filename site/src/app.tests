@@ -39,8 +39,6 @@ test "a key that's still held doesn't start the next run" {
 test "a whole round ticks off each room, and gets a time" {
   set_time_limit(5m)
   (tab, morning) = (open_game(), Season(11).morning(0))
-  tab.resize(800, 500)  // A small canvas is quicker to paint.
-  wait(100ms)
   signs = morning.round.spots().map(spot => spot.center() + Vector(0.0, -2.2))
   for sign in signs { expect color_of(tab, sign).r == 255 }
 
@@ -50,4 +48,7 @@ test "a whole round ticks off each room, and gets a time" {
   for sign in signs { expect color_of(tab, sign).r < 250 }
   wait(1s)
   expect clock(tab) == seconds(run.trail.size)
+  expect tab.is_focused("Next morning")
+  tab.reload()
+  expect tab.texts(css("nav b"))[..2] == [seconds(run.trail.size), "–"]
 }

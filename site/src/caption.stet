@@ -1,11 +1,17 @@
 // The bar under the hotel, which says what's happening and what to do next.
+import ./career
 import ./game
-import ./wording { seconds }
+import ./wording { date, seconds }
 
 pub view Caption() {
   <div class="caption">
     <div role="status">
       match game.phase {
+        :night => {
+          <h2>"Drip, drip, drip…"</h2>
+          <p>"The sun works on the walls all day, and the stoves all night."</p>
+        }
+        :ready if game.day == 0 => <Welcome/>
         :ready => <Briefing/>
         :skating => <Progress/>
         :paused => {
@@ -15,14 +21,37 @@ pub view Caption() {
         :over => <Outcome/>
       }
     </div>
-    if game.phase != :ready { <button on.click={game.start_over()}>"Start over"</button> }
+    <Buttons/>
   </div>
 }
 
-view Briefing() {
+view Buttons() {
+  if game.phase is :skating | :paused | :over {
+    <button on.click={game.start_over()}>"Start over"</button>
+  }
+  if game.phase is :ready | :over and game.day < career.records.size {
+    <button class="primary" autofocus={game.phase == :over} on.click={game.move_on()}>
+      "Next morning"
+    </button>
+  }
+}
+
+view Welcome() {
   <h2>"Breakfast is ready, and the hotel is melting"</h2>
   <p>
-    "Skate to every gold room, in any order, and then back to the kitchen. The clock starts when you do."
+    "You’re the waiter in red. Skate to every gold room, in any order, and back to the kitchen. "
+    "The clock starts when you do."
+  </p>
+}
+
+view Briefing() {
+  <h2>"{date(game.day)}: {career.season.percent_left(game.day)}% of the ice is left"</h2>
+  <p>
+    for guest in career.mornings[max(game.day - 1, 0)].round.frozen_in key guest.room.number {
+      if game.morning.round.frozen_in.has(guest) { continue }
+      <strong>"Room {guest.room.number} has thawed out, and joins the round. "</strong>
+    }
+    "Look for new gaps by the stoves and in the sun, but mind the puddles."
   </p>
 }
 

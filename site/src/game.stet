@@ -1,29 +1,36 @@
 // The state of play.
+import ./career
 import ./rules/attempt { Attempt }
-import ./rules/season { Season }
 import ./rules/skater { Controls, ticks_per_second }
-import ./rules/thaw { Day }
+import ./rules/thaw { Day, last_day }
 import ./steering
 
-pub type Phase = ready | skating | paused | over
+const night_milliseconds = 2400.0
 
-pub var season = Season(11)
-pub var day: Day = 0
-pub live morning = @season.morning(@day)
+pub type Phase = night | ready | skating | paused | over
 
 pub var phase = Phase.ready
+pub var day: Day = min(career.records.size, last_day)
+pub live morning = career.mornings[@day]
 pub var lap = Attempt(@morning.round)
 
 // The part of a tick that has gone by since the last whole one.
 var spare_ticks = 0.0
 
+// The share of the night that's still to come.
+pub var night_left = 0.0
+
 // The moment of the run that's on the screen. It's between the last two ticks, so motion is smooth.
 pub live shown_ticks = F64(@lap.run.trail.size - 1) + @spare_ticks
+
+// The moment of the thaw that's on the screen.
+pub live shown_days = F64(@day) - @night_left
 
 // The clock waits for the player to push off, both at the start and after a pause.
 pub fn advance(milliseconds: F64, controls: Controls) {
   if @phase is :ready | :paused and controls.aim is not none { @phase = :skating }
   if @phase == :skating { skate(milliseconds, controls) }
+  if @phase == :night { pass_night(milliseconds) }
 }
 
 fn skate(milliseconds: F64, controls: Controls) {
@@ -33,7 +40,15 @@ fn skate(milliseconds: F64, controls: Controls) {
     @lap.advance(controls, @morning)
   }
 
-  if @lap.run.is_over() { @phase = :over }
+  if @lap.run.is_over() {
+    @phase = :over
+    career.hand_in(@morning, @lap.run)
+  }
+}
+
+fn pass_night(milliseconds: F64) {
+  @night_left -= milliseconds / night_milliseconds
+  if @night_left <= 0.0 { start_over() }
 }
 
 pub fn pause() {
@@ -45,5 +60,21 @@ pub fn start_over() {
   steering.let_go()
   @lap = Attempt(@morning.round)
   @spare_ticks = 0.0
+  @night_left = 0.0
   @phase = :ready
+}
+
+pub fn go_to(chosen: Day) {
+  if not career.is_open(chosen) { return }
+  @day = chosen
+  start_over()
+}
+
+// Lets the night pass, if this morning's round has been served.
+pub fn move_on() {
+  tomorrow = Day.of(@day + 1) else return
+  if not career.is_open(tomorrow) { return }
+  go_to(tomorrow)
+  @phase = :night
+  @night_left = 1.0
 }

@@ -1,21 +1,39 @@
 // Ways for a page test to play the game.
+import json
 import math { pi }
 import test_tabs { BrowserTab, TestColor, css, open_blank_tab, role, wait }
 import ./rules/attempt { Attempt }
 import ./rules/head_waiter { Pilot }
+import ./rules/logbook { Logbook }
 import ./rules/run { Run }
-import ./rules/season { Morning }
+import ./rules/sample_runs { run_taking }
+import ./rules/season { Morning, Season }
 import ./rules/skater { Controls }
 import ./rules/vector { Vector }
 
 // At ten frames a second, each frame is exactly five ticks.
-pub fn open_game(address: Str = "/") -> BrowserTab {
+pub fn open_game(address: Str = "/", saved: Str? = none) -> BrowserTab {
   tab = open_blank_tab()
   tab.set_frame_rate(10)
+  tab.store(:local, "logbook", saved)
   tab.visit(address)
   wait(300ms)
   tab
 }
+
+// A saved logbook, in which hotel 11's first mornings took these numbers of ticks.
+pub fn logbook_with(times: [Int]) -> Text {
+  season = Season(11)
+  var book = Logbook {}
+  for day, ticks in times {
+    morning = season.morning(day)
+    book.offer(11, morning, run_taking(ticks, morning))
+  }
+
+  json.encode(book)
+}
+
+pub fn open_after(times: [Int]) -> BrowserTab { open_game(saved: logbook_with(times)) }
 
 pub fn clock(tab: BrowserTab) -> Text { tab.texts(role(:timer)).join("") }
 

@@ -1,5 +1,6 @@
 // The canvas, and the loop that paints it.
 import browser
+import ./career
 import ./draw/camera { Camera }
 import ./draw/scenery { Scenery }
 import ./game
@@ -21,7 +22,7 @@ fn animate(canvas: HTMLCanvasElement) {
     // A hidden tab gets no frames, so a long gap counts as a short one.
     game.advance(min(now - last_frame, 100.0), steering.controls())
     last_frame = now
-    backdrop.draw(pen, Camera.overview(fit(canvas)), game.season, F64(game.day))
+    backdrop.draw(pen, Camera.overview(fit(canvas)), career.season, game.shown_days)
     picture.draw(pen, now / 1000.0)
   }
 }

@@ -50,7 +50,7 @@ fn draw_floor(pen: Pen, building: Hotel) {
 
 fn draw_light(pen: Pen, building: Hotel, strength: F64) {
   pen.global_composite_operation = :lighter
-  for beam in building.sunbeams { glow(pen, beam.center, beam.reach, sunlight, strength) }
+  for beam in building.sunbeams { glow(pen, beam.center, beam.reach, sunlight, strength * 0.6) }
   for stove in building.stoves { glow(pen, stove.center, 13.0, firelight, strength * 1.5) }
   pen.global_composite_operation = :source_over
 }
@@ -59,12 +59,12 @@ fn draw_puddles(pen: Pen, puddles: Field) {
   water = loops_path(outline.loops(puddles))
   pen.save()
   pen.clip(shape_path(hotel.rink))
-  pen.fill_style = "rgb(4 48 92 / 0.88)"
+  pen.fill_style = "rgb(0 112 128 / 0.9)"
   pen.fill(water)
-  set_stroke(pen, 0.25, "rgb(110 215 225 / 0.55)")
+  set_stroke(pen, 0.25, "rgb(130 240 235 / 0.75)")
   pen.stroke(water)
   pen.clip(water)
-  set_stroke(pen, 0.2, "rgb(110 215 225 / 0.4)")
+  set_stroke(pen, 0.2, "rgb(130 240 235 / 0.5)")
   pen.begin_path()
   for place in staggered(5.0, 2.4) {
     pen.move_to(place.x, place.y)

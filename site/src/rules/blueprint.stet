@@ -147,7 +147,10 @@ fn light_stoves(edit rng: Rng, kitchen: Room, bedrooms: [Room]) -> List<Heat> {
 // Sun falls on the walls that are most in the way: the plugs, and the backs of the middle rooms.
 fn let_sun_in(edit rng: Rng, plugs: [Shape], middle: [Room]) -> List<Heat> {
   var targets = plugs.map(it => it.center) + middle.map(back_wall)
-  rng.shuffle(edit targets)
+
+  // The strongest beam goes to a plug, so that the very first night opens a corridor.
+  rng.shuffle(edit targets[..plugs.size])
+  rng.shuffle(edit targets[1..])
   powers = [3.6, 1.6, 0.85, 0.55, 0.38, 0.27]
   List.filled_by(targets.size, i => Heat { center: targets[i], reach: 12.0, power: powers[i] })
 }

@@ -11,6 +11,9 @@ pub const depth_per_cell = 1000
 pub const deepest = 6 * depth_per_cell
 pub type Depth = Int where -deepest <= it <= deepest
 
+// How much of a cell at this depth is inside its region, in thousandths.
+pub fn share_covered(depth: Depth) -> Int { (depth + depth_per_cell / 2).clamp(0, depth_per_cell) }
+
 pub data Cell { x: Int, y: Int }
 
 pub fn Cell.nearest(point: Vector) -> Cell {
@@ -35,6 +38,8 @@ pub fn Field.empty() -> Field { Field { depths: List<Depth>.filled(cell_count, -
 pub fn Field.depth(self, x: Int, y: Int) -> Depth { @depths[y * columns + x] }
 
 pub fn Field.covers(self, point: Vector) -> Bool { @depths[Cell.nearest(point).index()] > 0 }
+
+pub fn Field.area(self) -> Int { @depths.sum(depth => share_covered(depth)) / depth_per_cell }
 
 pub fn Field.add(edit self, shape: Shape) {
   for (index, depth) in depths_near(shape) { @depths[index] = max(@depths[index], depth) }

@@ -10,3 +10,9 @@ test "a field holds each cell's depth in what was added, less what was carved" {
   expect field.depth(23, 15) == 500
   expect field.covers(Vector(12.2, 14.8)) and not field.covers(Vector(-50.0, 500.0))
 }
+
+test "an area counts the parts of cells" {
+  var field = Field.empty()
+  field.add(shape.box(9.5, -10.0, 12.0, 200.0))
+  expect field.area() == rows * 5 / 2
+}

@@ -1,6 +1,6 @@
 // Meltwater spreads out from where the ice was, and shows as puddles where the floor is low.
 import random
-import ./field { Depth, Field, cell_count, columns, deepest, depth_per_cell }
+import ./field { Depth, Field, cell_count, columns, deepest, share_covered }
 
 // The floor rises and falls at random, between knots that are this many cells apart.
 const knot_spacing = 8
@@ -11,7 +11,7 @@ pub type Meltwater { amounts: List<Int>, floor_heights: List<Int> }
 
 pub fn Meltwater.new(seed: Int) -> Meltwater {
   var rng = random.stream(seed, 1)
-  knots = List.filled_by(knots_across * knots_across, _ => rng.between(45, 330))
+  knots = List.filled_by(knots_across * knots_across, _ => rng.between(10, 330))
   Meltwater {
     amounts: List.filled(cell_count, 0),
     floor_heights: List.filled_by(cell_count, i => floor_height(knots, i % columns, i / columns)),
@@ -21,26 +21,23 @@ pub fn Meltwater.new(seed: Int) -> Meltwater {
 // One night, in which some old water drains away and the ice that has gone becomes new water.
 pub fn Meltwater.collect(edit self, before: Field, after: Field) {
   for i in 0..cell_count {
-    @amounts[i] = @amounts[i] * 4 / 5 + icy_share(before.depths[i]) - icy_share(after.depths[i])
+    melted = share_covered(before.depths[i]) - share_covered(after.depths[i])
+    @amounts[i] = @amounts[i] * 4 / 5 + melted
   }
 
-  @amounts = spread(spread(@amounts, 1), columns)
+  @amounts = blurred(@amounts)
 }
 
 pub fn Meltwater.puddles(self) -> Field {
-  depths = List<Depth>.filled_by(cell_count, i => {
-    ((@amounts[i] - @floor_heights[i]) * 20).clamp(-deepest, deepest)
-  })
-
-  Field { depths }
+  levels = blurred(List.filled_by(cell_count, i => (@amounts[i] - @floor_heights[i]) * 20))
+  Field { depths: List<Depth>.filled_by(cell_count, i => levels[i].clamp(-deepest, deepest)) }
 }
 
-// How much of a cell is ice, in thousandths.
-fn icy_share(depth: Depth) -> Int { (depth + depth_per_cell / 2).clamp(0, depth_per_cell) }
+fn blurred(amounts: [Int]) -> List<Int> { spread(spread(amounts, 1), columns) }
 
 // Averages each cell with two on either side, along the rows or down the columns.
 fn spread(amounts: [Int], stride: Int) -> List<Int> {
-  var averages = List.filled(cell_count, 0)
+  var averages: List<Int> = amounts
   for i in 2 * stride..cell_count - 2 * stride {
     before = amounts[i - 2 * stride] + amounts[i - stride]
     after = amounts[i + stride] + amounts[i + 2 * stride]

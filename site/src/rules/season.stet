@@ -48,3 +48,9 @@ pub fn Season.stage_at(self, days: F64) -> Stage {
     puddles: before.puddles.toward(after.puddles, share),
   }
 }
+
+// How much of the first morning's ice is still standing, to the nearest percent.
+pub fn Season.percent_left(self, day: Day) -> Int {
+  (left, whole) = (@stages[day].ice.area(), @stages[0].ice.area())
+  (left * 100 + whole / 2) / whole
+}
