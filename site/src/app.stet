@@ -3,14 +3,16 @@ import ./calendar { Calendar }
 import ./caption { Caption }
 import ./game
 import ./rink { Rink }
+import ./rivals
 import ./steering
 import ./ticket { Stopwatch, Ticket }
 
-type Shortcut = start_over | pause
+type Shortcut = start_over | pause | hint
 
 const commands = [
   Command { id: Shortcut.start_over, label: "Start over", keys: "r" },
   Command { id: Shortcut.pause, label: "Pause", keys: "p" },
+  Command { id: Shortcut.hint, label: "Head waiter’s line", keys: "h" },
 ]
 
 var listener = shortcuts.Listener()
@@ -19,6 +21,7 @@ fn press(key: KeyEvent) {
   match @listener.press(key, commands) {
     some(:start_over) => game.start_over()
     some(:pause) => game.pause()
+    some(:hint) => rivals.toggle_hint()
     none => steering.press(key, game.phase == :skating)
   }
 }
@@ -41,6 +44,15 @@ view Page() {
     <aside>
       <Stopwatch/>
       <Ticket/>
+      <label>
+        <input
+          type="checkbox"
+          role="switch"
+          checked={rivals.shows_hint}
+          on.change={rivals.toggle_hint()}
+        />
+        "Show the head waiter’s line"
+      </label>
       <Keys/>
     </aside>
   </main>

@@ -1,5 +1,6 @@
 import test_tabs { css, wait }
 import ./playing { clock, color_of, headline, open_game, skate_round }
+import ./rules/head_waiter
 import ./rules/season { Season }
 import ./rules/vector { Vector }
 import ./wording { seconds }
@@ -43,7 +44,9 @@ test "a whole round ticks off each room, and gets a time" {
   for sign in signs { expect color_of(tab, sign).r == 255 }
 
   run = skate_round(tab, morning)
-  expect headline(tab) == "Served in {seconds(run.trail.size)} s"
+  behind = run.trail.size - head_waiter.skate_round(morning).trail.size
+  expect headline(tab) == "Served in {seconds(run.trail.size)} s ★★☆"
+  expect tab.texts(css(".lead")) == ["{seconds(behind)} s behind the ghost"]
   expect tab.texts(css(".ticket i")) == (run.served_at + [run.time()]).map(it => seconds(it else 0))
   for sign in signs { expect color_of(tab, sign).r < 250 }
   wait(1s)

@@ -1,6 +1,9 @@
 // The bar under the hotel, which says what's happening and what to do next.
 import ./career
 import ./game
+import ./rivals
+import ./rules/rating
+import ./stars { Stars }
 import ./wording { date, seconds }
 
 pub view Caption() {
@@ -40,7 +43,7 @@ view Welcome() {
   <h2>"Breakfast is ready, and the hotel is melting"</h2>
   <p>
     "You’re the waiter in red. Skate to every gold room, in any order, and back to the kitchen. "
-    "The clock starts when you do."
+    "The clock starts when you do, and today the head waiter’s ghost sets the pace."
   </p>
 }
 
@@ -51,7 +54,8 @@ view Briefing() {
       if game.morning.round.frozen_in.has(guest) { continue }
       <strong>"Room {guest.room.number} has thawed out, and joins the round. "</strong>
     }
-    "Look for new gaps by the stoves and in the sun, but mind the puddles."
+    "Your ghost will take yesterday’s dashed line. Look for new gaps by the stoves and in the sun, "
+    "but mind the puddles."
   </p>
 }
 
@@ -66,9 +70,17 @@ view Progress() {
 
 view Outcome() {
   if game.lap.run.time() is some(ticks) {
-    <h2>"Served in {seconds(ticks)} s"</h2>
+    stars = rating.stars(ticks, rivals.head_waiters_run.trail.size)
+    <h2>"Served in {seconds(ticks)} s " <Stars count={stars}/></h2>
+    <p>{review(stars)}</p>
   } else {
     <h2>"Breakfast has gone cold"</h2>
     <p>"A round has to be finished in three minutes, so this one doesn’t count."</p>
   }
+}
+
+table review(stars: Int) -> Str {
+  3    => "Piping hot! The head waiter couldn’t have done it faster."
+  2    => "Still warm. Match the head waiter for a third star."
+  else => "Everyone is fed. Get within a quarter of the head waiter’s time for a second star."
 }

@@ -2,9 +2,11 @@
 import browser
 import math { pi }
 import ./draw/pen { Color, Pen }
+import ./draw/routes
 import ./draw/signs
 import ./draw/waiter { Pose }
 import ./game
+import ./rivals
 
 pub fn draw(pen: Pen, seconds: F64) {
   if game.phase == :night { draw_darkness(pen) } else { draw_morning(pen, seconds) }
@@ -17,8 +19,35 @@ fn draw_darkness(pen: Pen) {
 }
 
 fn draw_morning(pen: Pen, seconds: F64) {
+  draw_lines(pen, seconds)
   signs.draw(pen, game.morning.round, game.lap.run, 0.5 + 0.5 * (seconds * 4.0).sin())
+  pen.global_alpha = 0.6
+  waiter.draw(pen, ghost_pose(), waiter.ghostly)
+  pen.global_alpha = 1
   waiter.draw(pen, player_pose(), waiter.livery)
+}
+
+fn draw_lines(pen: Pen, seconds: F64) {
+  if rivals.yesterdays_run is some(yesterday) {
+    opacity = if game.phase == :skating { 0.3 } else { 0.75 }
+    routes.draw_dashed(pen, yesterday, seconds, Color(222.0, 208.0, 255.0).css(opacity))
+  }
+
+  if rivals.shows_hint {
+    routes.draw_dashed(pen, rivals.head_waiters_run, seconds, "#ffcd5c")
+  }
+
+  routes.draw(pen, game.lap.run, game.shown_ticks, 0.3, "rgb(235 250 255 / 0.55)")
+}
+
+fn ghost_pose() -> Pose {
+  ticks = min(game.shown_ticks, F64(rivals.ghost.trail.size))
+  motion = rivals.ghost.position_at(ticks + 5.0) - rivals.ghost.position_at(ticks - 2.0)
+  Pose {
+    position: rivals.ghost.position_at(ticks),
+    heading: motion.angle(),
+    stride: (ticks / 5.0).sin(),
+  }
 }
 
 fn player_pose() -> Pose {

@@ -21,19 +21,19 @@ pub fn open_game(address: Str = "/", saved: Str? = none) -> BrowserTab {
   tab
 }
 
-// A saved logbook, in which hotel 11's first mornings took these numbers of ticks.
-pub fn logbook_with(times: [Int]) -> Text {
+// Opens the game for someone who has skated these runs on hotel 11's first mornings.
+pub fn open_with_runs(runs: [Run]) -> BrowserTab {
   season = Season(11)
   var book = Logbook {}
-  for day, ticks in times {
-    morning = season.morning(day)
-    book.offer(11, morning, run_taking(ticks, morning))
-  }
-
-  json.encode(book)
+  for day, run in runs { book.offer(11, season.morning(day), run) }
+  open_game(saved: json.encode(book))
 }
 
-pub fn open_after(times: [Int]) -> BrowserTab { open_game(saved: logbook_with(times)) }
+// The same, for runs that took these numbers of ticks.
+pub fn open_after(times: [Int]) -> BrowserTab {
+  season = Season(11)
+  open_with_runs(List.filled_by(times.size, day => run_taking(times[day], season.morning(day))))
+}
 
 pub fn clock(tab: BrowserTab) -> Text { tab.texts(role(:timer)).join("") }
 

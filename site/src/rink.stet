@@ -23,9 +23,11 @@ fn animate(canvas: HTMLCanvasElement) {
     game.advance(min(now - last_frame, 100.0), steering.controls())
     last_frame = now
     backdrop.draw(pen, Camera.overview(fit(canvas)), career.season, game.shown_days)
-    picture.draw(pen, now / 1000.0)
+    picture.draw(pen, if prefers_stillness() { 0.0 } else { now / 1000.0 })
   }
 }
+
+fn prefers_stillness() -> Bool { Window.matches_media("(prefers-reduced-motion: reduce)") }
 
 // Gives the canvas a pixel for each of the screen's, and returns its size on the page.
 fn fit(canvas: HTMLCanvasElement) -> Vector {

@@ -1,6 +1,11 @@
 .stopwatch { font-variant-numeric: tabular-nums }
 [role=timer] { margin: 0; font-size: 3.25rem; font-weight: 700; line-height: 1 }
 [role=timer]::after { content: " s"; font-size: 1.25rem; color: var(--frost) }
+.lead { min-height: 1.5em; margin: 0.2rem 0 0.4rem; color: var(--coral); font-weight: 600 }
+.lead.ahead { color: var(--mint) }
+.targets { display: flex; gap: 1.25rem; margin: 0 }
+dt { color: var(--frost); font-size: 0.75rem }
+dd { margin: 0; font-weight: 700 }
 
 .ticket {
   padding: 1rem 1rem 1.4rem;

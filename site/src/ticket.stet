@@ -1,12 +1,31 @@
 // The kitchen's ticket, which lists the round, and the clock above it.
 import icons { Icon }
 import ./game
-import ./wording { seconds }
+import ./rivals
+import ./rules/rating
+import ./wording { gap, seconds }
+import ./career
 
 pub view Stopwatch() {
+  live behind = rating.ticks_behind(game.lap.run, rivals.ghost)
+
   <div class="stopwatch">
     <p role="timer" aria-label="Your time">{seconds(game.lap.run.trail.size)}</p>
+    <p class="lead" class.ahead={(@behind else 0) <= 0}>
+      if @behind is some(ticks) { {gap(ticks)} }
+    </p>
+    <dl class="targets">
+      <Target label="Yesterday" ticks={rivals.yesterdays_run?.time()}/>
+      <Target label="Head waiter" ticks={rivals.head_waiters_run.time()}/>
+      <Target label="Your best" ticks={career.records.get(game.day)?.time()}/>
+    </dl>
   </div>
+}
+
+view Target(label: Str, ticks: Int?) {
+  time = ticks else return
+
+  <div><dt>{label}</dt>" "<dd>{seconds(time)}</dd></div>
 }
 
 pub view Ticket() {

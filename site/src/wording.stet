@@ -4,7 +4,13 @@ import ./rules/thaw { Day }
 
 pub fn seconds(ticks: Int) -> Text { (F64(ticks) / F64(ticks_per_second)).to_fixed(2) }
 
+pub fn gap(ticks_behind: Int) -> Text {
+  if ticks_behind == 0 { return "level with the ghost" }
+  "{seconds(ticks_behind.abs())} s {if ticks_behind < 0 { "ahead of" } else { "behind" }} the ghost"
+}
+
 // The last morning is the spring equinox.
 pub fn date(day: Day) -> Text { "Mar {13 + day}" }
 
 expect seconds(0) == "0.00" and seconds(1563) == "31.26"
+expect gap(-3) == "0.06 s ahead of the ghost" and gap(50) == "1.00 s behind the ghost"

@@ -12,6 +12,13 @@ pub const livery = Uniform {
   hair: "#3a2418",
 }
 
+pub const ghostly = Uniform {
+  jacket: "#d9ccff",
+  trousers: "#b3a3f0",
+  skin: "#fff",
+  hair: "#f4efff",
+}
+
 // `stride` swings between -1 and 1 as the skater pushes off from each foot in turn.
 pub data Pose { position: Vector, heading: F64, stride: F64 }
 

@@ -1,9 +1,4 @@
-// The kitchen is at 10, and the rooms are at 30 and 50, all along one line.
-fn run_through(places: [F64]) -> Run {
-  var run = Run(Cell { x: 10, y: 10 }, [Cell { x: 30, y: 10 }, Cell { x: 50, y: 10 }])
-  for x in places { run.advance(Mark.at(Vector(x, 10.0))) }
-  run
-}
+import ./sample_runs { run_through }
 
 test "a time needs every delivery, and then the kitchen" {
   expect run_through([]).time() is none

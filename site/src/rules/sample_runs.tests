@@ -1,5 +1,7 @@
+import ./field { Cell }
 import ./run { Mark, Run }
 import ./season { Morning }
+import ./vector { Vector }
 
 // A run that dawdles in the kitchen, and then jumps from room to room, to take just so long.
 pub fn run_taking(ticks: Int, morning: Morning) -> Run {
@@ -9,5 +11,12 @@ pub fn run_taking(ticks: Int, morning: Morning) -> Run {
     run.advance(Mark.at(cell.center()))
   }
 
+  run
+}
+
+// The kitchen is at 10, and the rooms are at 30 and 50, all along one line.
+pub fn run_through(places: [F64]) -> Run {
+  var run = Run(Cell { x: 10, y: 10 }, [Cell { x: 30, y: 10 }, Cell { x: 50, y: 10 }])
+  for x in places { run.advance(Mark.at(Vector(x, 10.0))) }
   run
 }
