@@ -34,11 +34,27 @@ h2 { font-family: var(--font-heading) }
   padding: 0.6rem 1.25rem;
 }
 
+button:not(.primary, .plain, .ghost) { background-color: #283a68 }
+button:not(.primary, .plain, .ghost):hover { background-color: #334880 }
+
 h1 { margin: 0; font-size: 1.5rem; white-space: nowrap }
 h1 em { color: var(--mint); font-weight: 400 }
 
 .stage { grid-area: stage; position: relative; overflow: hidden; border-radius: 0 14px 14px 0 }
-.stage canvas { position: absolute; width: 100%; height: 100% }
+.stage canvas { position: absolute; width: 100%; height: 100%; touch-action: none; user-select: none }
+
+.prompt {
+  position: absolute;
+  inset: auto 0.5rem 0.6rem;
+  width: fit-content;
+  margin: 0 auto;
+  padding: 0.35rem 1rem;
+  border-radius: 1rem;
+  background: rgb(16 26 51 / 0.88);
+  font-size: 0.88rem;
+  text-align: center;
+  pointer-events: none;
+}
 
 .game > aside {
   grid-area: aside;
@@ -53,8 +69,11 @@ h1 em { color: var(--mint); font-weight: 400 }
 .keys dl { margin: 0 }
 .keys dl > div { padding-block: 0.2rem; border: 0 }
 
+.for-touch { display: none }
+
 @media (hover: none) and (pointer: coarse) {
-  .keys { display: none }
+  .for-keys { display: none }
+  .for-touch { display: inline }
 }
 
 @media (max-width: 760px) {

@@ -39,7 +39,10 @@ view Page() {
       <h1>"Room Service " <em>"Until Spring"</em></h1>
       <Calendar/>
     </header>
-    <div class="stage"><Rink/></div>
+    <div class="stage">
+      <Rink/>
+      if game.phase is :ready | :paused { <Prompt/> }
+    </div>
     <Caption/>
     <aside>
       <Stopwatch/>
@@ -58,8 +61,17 @@ view Page() {
   </main>
 }
 
+view Prompt() {
+  <p class="prompt">
+    <span class="for-keys">
+      "Hold an arrow key to skate, or hold the mouse down where you want to go"
+    </span>
+    <span class="for-touch">"Slide a finger to skate, and pull back to brake"</span>
+  </p>
+}
+
 view Keys() {
-  <section class="keys" aria-label="Keys">
+  <section class="keys for-keys" aria-label="Keys">
     <dl class="shortcuts">
       <div>
         <dt>"Skate"</dt>

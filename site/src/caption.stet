@@ -29,6 +29,7 @@ pub view Caption() {
 }
 
 view Buttons() {
+  if game.phase == :skating { <button on.click={game.pause()}>"Pause"</button> }
   if game.phase is :skating | :paused | :over {
     <button on.click={game.start_over()}>"Start over"</button>
   }

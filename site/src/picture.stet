@@ -1,15 +1,17 @@
 // Draws the state of play over the scenery.
 import browser
 import math { pi }
-import ./draw/pen { Color, Pen }
+import ./draw/camera { Camera }
+import ./draw/pen { Color, Pen, disc, ring }
 import ./draw/routes
 import ./draw/signs
 import ./draw/waiter { Pose }
 import ./game
 import ./rivals
+import ./steering
 
-pub fn draw(pen: Pen, seconds: F64) {
-  if game.phase == :night { draw_darkness(pen) } else { draw_morning(pen, seconds) }
+pub fn draw(pen: Pen, camera: Camera, seconds: F64) {
+  if game.phase == :night { draw_darkness(pen) } else { draw_morning(pen, camera, seconds) }
 }
 
 fn draw_darkness(pen: Pen) {
@@ -18,13 +20,21 @@ fn draw_darkness(pen: Pen) {
   pen.fill_rect(0, 0, pen.canvas.width, pen.canvas.height)
 }
 
-fn draw_morning(pen: Pen, seconds: F64) {
+fn draw_morning(pen: Pen, camera: Camera, seconds: F64) {
   draw_lines(pen, seconds)
-  signs.draw(pen, game.morning.round, game.lap.run, 0.5 + 0.5 * (seconds * 4.0).sin())
+  signs.draw(pen, camera, game.morning.round, game.lap.run, 0.5 + 0.5 * (seconds * 4.0).sin())
   pen.global_alpha = 0.6
   waiter.draw(pen, ghost_pose(), waiter.ghostly)
   pen.global_alpha = 1
   waiter.draw(pen, player_pose(), waiter.livery)
+  draw_joystick(pen, camera)
+}
+
+fn draw_joystick(pen: Pen, camera: Camera) {
+  grip = steering.grip else return
+  anchor = grip.anchor else return
+  ring(pen, camera.to_world(anchor), steering.stick_length / camera.scale, 0.4, "#ffffff70")
+  disc(pen, camera.to_world(grip.pixel), 16.0 / camera.scale, "#ffffff70")
 }
 
 fn draw_lines(pen: Pen, seconds: F64) {

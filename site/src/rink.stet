@@ -9,23 +9,36 @@ import ./rules/vector { Vector }
 import ./steering
 
 pub view Rink() {
-  <canvas role="img" aria-label="The hotel from above" on.mount={await animate(element)}></canvas>
+  <canvas
+    role="img"
+    aria-label="The hotel from above"
+    on.mount={await animate(element)}
+    on.pointerdown={steering.grab(event)}
+    on.pointermove={steering.drag(event)}
+    on.pointerup={steering.lift(event)}
+    on.pointercancel={steering.lift(event)}
+  ></canvas>
 }
 
 fn animate(canvas: HTMLCanvasElement) {
   pen = canvas.get_context("2d") else return
-  var backdrop = Scenery()
+  var backdrop = Scenery(), closeness = 0.0
   var last_frame = await Window.next_frame()
   loop {
     now = await Window.next_frame()
 
     // A hidden tab gets no frames, so a long gap counts as a short one.
-    game.advance(min(now - last_frame, 100.0), steering.controls())
+    elapsed = min(now - last_frame, 100.0)
     last_frame = now
-    backdrop.draw(pen, Camera.overview(fit(canvas)), career.season, game.shown_days)
-    picture.draw(pen, if prefers_stillness() { 0.0 } else { now / 1000.0 })
+    closeness = eased(closeness, if game.phase is :skating | :paused { 1.0 } else { 0.0 }, elapsed)
+    lens = Camera(fit(canvas), game.lap.run.position_at(game.shown_ticks), closeness)
+    game.advance(elapsed, steering.controls(game.lap.skater, lens))
+    backdrop.draw(pen, lens, career.season, game.shown_days)
+    picture.draw(pen, lens, if prefers_stillness() { 0.0 } else { now / 1000.0 })
   }
 }
+
+fn eased(from: F64, to: F64, milliseconds: F64) -> F64 { from + (to - from) * milliseconds / 200.0 }
 
 fn prefers_stillness() -> Bool { Window.matches_media("(prefers-reduced-motion: reduce)") }
 

@@ -1,5 +1,6 @@
 // Turns what the player is holding down into a skater's controls.
-import ./rules/skater { Controls }
+import ./draw/camera { Camera }
+import ./rules/skater { Controls, Skater }
 import ./rules/vector { Vector }
 
 type Move = north | south | west | east | brake
@@ -14,7 +15,16 @@ table move_for(code: Str) -> Move? {
   else                   => none
 }
 
+// A mouse leads the waiter to where it is. A finger would hide that place, so it works a joystick
+// instead, whose anchor starts where the finger came down.
+pub data Grip { id: Int, pixel: Vector, anchor: Vector? }
+
+// These are in pixels.
+pub const stick_length = 36.0
+const stick_slack = 8.0
+
 var held_keys = Set<Text>()
+pub var grip: Grip? = none
 
 pub fn press(key: KeyEvent, is_skating: Bool) {
   move = move_for(key.code) else return
@@ -34,14 +44,54 @@ pub fn release(key: KeyEvent) {
   @held_keys.swap_remove(key.code)
 }
 
-pub fn let_go() { @held_keys = Set<Text>() }
+pub fn grab(event: PointerEvent) {
+  if event.button != 0 or @grip is not none { return }
+  pixel = Vector(event.x, event.y)
+  @grip = Grip { id: event.id, pixel, anchor: if event.touch { pixel } else { none } }
+}
 
-pub fn controls() -> Controls {
-  direction = Vector(axis(:west, :east), axis(:north, :south))
+pub fn drag(event: PointerEvent) {
+  held = @grip else return
+  if held.id != event.id { return }
+  pixel = Vector(event.x, event.y)
+  @grip = Grip { ..held, pixel, anchor: held.anchor.map(anchor => trailing(anchor, pixel)) }
+}
+
+// The stick's anchor is towed behind the finger, so that a turn never takes a long slide.
+fn trailing(anchor: Vector, finger: Vector) -> Vector {
+  finger + (anchor - finger).with_length(min(anchor.distance_to(finger), stick_length))
+}
+
+pub fn lift(event: PointerEvent) {
+  if @grip?.id == event.id { @grip = none }
+}
+
+pub fn let_go() {
+  @held_keys = Set<Text>()
+  @grip = none
+}
+
+pub fn controls(waiter: Skater, camera: Camera) -> Controls {
+  held = @grip else return heading_for(Vector(axis(:west, :east), axis(:north, :south)), false)
+  direction = match held.anchor {
+    some(anchor) if anchor.distance_to(held.pixel) < stick_slack => Vector {}
+    some(anchor) => held.pixel - anchor
+    none => camera.to_world(held.pixel) - waiter.position
+  }
+
+  heading_for(direction, is_doubling_back(waiter, direction))
+}
+
+fn heading_for(direction: Vector, must_brake: Bool) -> Controls {
   Controls {
     aim: if direction.length() > 0.0 { direction.angle() } else { none },
-    is_braking: is_held(:brake),
+    is_braking: must_brake or is_held(:brake),
   }
+}
+
+// A pointer has no brake key, so pointing backward does that job.
+fn is_doubling_back(waiter: Skater, direction: Vector) -> Bool {
+  waiter.speed() > 10.0 and waiter.velocity.dot(direction) < 0.0
 }
 
 fn axis(backward: Move, forward: Move) -> F64 {

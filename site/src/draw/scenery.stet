@@ -1,7 +1,7 @@
 // All that stands still during a run. It's slow to paint, so it's kept on a canvas of its own.
 import browser
 import ./building
-import ./camera { Camera, world }
+import ./camera { Camera, closest_scale, world }
 import ./grounds { margin }
 import ./pen { Pen }
 import ../rules/season { Season }
@@ -21,11 +21,11 @@ pub fn Scenery.new() -> Scenery { Scenery { sheet: document.create_element("canv
 
 // Fills the canvas with the hotel as it is after some days, and leaves the pen working in cells.
 pub fn Scenery.draw(edit self, pen: Pen, camera: Camera, season: Season, days: F64) {
-  scale = camera.scale * F64(pen.canvas.width) / camera.size.x
+  density = F64(pen.canvas.width) / camera.size.x
   subject = Subject {
     seed: season.building.seed,
     days,
-    pixels_per_cell: min(scale.ceil(), most_pixels_per_cell),
+    pixels_per_cell: min((closest_scale(camera.size) * density).ceil(), most_pixels_per_cell),
   }
 
   if @painted != subject { @paint(season, subject) }
@@ -33,7 +33,7 @@ pub fn Scenery.draw(edit self, pen: Pen, camera: Camera, season: Season, days: F
   pen.reset_transform()
   pen.fill_style = grounds.ground_color(days / F64(last_day)).css()
   pen.fill_rect(0, 0, pen.canvas.width, pen.canvas.height)
-  work_in_cells(pen, camera.to_world(Vector {}), scale)
+  work_in_cells(pen, camera.to_world(Vector {}), camera.scale * density)
   pen.draw_image(@sheet, -margin, -margin, extent.x, extent.y)
 }
 

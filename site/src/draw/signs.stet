@@ -1,5 +1,6 @@
 // The signs that show where to go.
 import browser
+import ./camera { Camera }
 import ./pen { Color, Pen, disc, glow, line, ring, write }
 import ../rules/round { Round }
 import ../rules/run { Run }
@@ -11,15 +12,18 @@ const frost = Color(205.0, 235.0, 255.0)
 const ink = "#1b2238"
 const reach = F64(run.reach)
 
+// A place that's still to be visited has its sign at the edge of the view, if it's out of sight.
 // `pulse` swings between 0 and 1.
-pub fn draw(pen: Pen, round: Round, progress: Run, pulse: F64) {
+pub fn draw(pen: Pen, camera: Camera, round: Round, progress: Run, pulse: F64) {
   for i, stop in round.stops {
-    spot = stop.guest.room.spot().center()
-    if progress.served_at[i] is none {
-      draw_call(pen, spot, gold, pulse)
-      write(pen, "{stop.guest.room.number}", spot, 2.5, ink)
-    } else {
+    (spot, number) = (stop.guest.room.spot().center(), stop.guest.room.number)
+    shown = camera.keep_in_view(spot, reach)
+    if progress.served_at[i] is not none {
       draw_tick(pen, spot)
+    } else if shown == spot {
+      draw_call(pen, spot, number, pulse)
+    } else {
+      draw_pointer(pen, shown, spot, number)
     }
   }
 
@@ -27,13 +31,28 @@ pub fn draw(pen: Pen, round: Round, progress: Run, pulse: F64) {
     draw_frozen(pen, guest.room.spot().center(), guest.room.number)
   }
 
-  draw_kitchen(pen, round.kitchen.center(), progress.is_all_served(), pulse)
+  (kitchen, is_next) = (round.kitchen.center(), progress.is_all_served())
+  draw_kitchen(
+    pen,
+    if is_next { camera.keep_in_view(kitchen, reach) } else { kitchen },
+    is_next,
+    pulse,
+  )
 }
 
-fn draw_call(pen: Pen, spot: Vector, color: Color, pulse: F64) {
-  disc(pen, spot, reach, color.css(0.1 + pulse * 0.14))
-  ring(pen, spot, reach, 0.25, color.css(0.8))
-  disc(pen, spot, 3.3 + pulse * 0.15, color.css())
+fn draw_call(pen: Pen, spot: Vector, number: Int, pulse: F64) {
+  disc(pen, spot, reach, gold.css(0.1 + pulse * 0.14))
+  ring(pen, spot, reach, 0.25, gold.css(0.8))
+  disc(pen, spot, 3.3 + pulse * 0.15, gold.css())
+  write(pen, "{number}", spot, 2.5, ink)
+}
+
+fn draw_pointer(pen: Pen, place: Vector, spot: Vector, number: Int) {
+  ahead = (spot - place).with_length(1.0)
+  (base, side) = (place + ahead * 3.5, Vector(-ahead.y, ahead.x))
+  line(pen, [base - side, base + ahead, base + side], 0.5, gold.css())
+  disc(pen, place, 2.8, ink)
+  write(pen, "{number}", place, 2.2, gold.css())
 }
 
 fn draw_tick(pen: Pen, spot: Vector) {
