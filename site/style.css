@@ -20,9 +20,11 @@ h2 { font-family: var(--font-heading) }
   grid-template:
     "header header" auto
     "stage aside" minmax(0, 1fr)
-    "caption aside" auto / minmax(0, 1fr) 18.5rem;
+    "caption aside" auto / minmax(0, 1fr) var(--aside-width, 18.5rem);
   height: 100dvh;
 }
+
+.game.closed { --aside-width: 25rem }
 
 .game > header {
   grid-area: header;

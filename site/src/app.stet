@@ -1,6 +1,7 @@
 import widgets/shortcuts { Command }
 import ./calendar { Calendar }
 import ./caption { Caption }
+import ./closing { Results }
 import ./game
 import ./rink { Rink }
 import ./rivals
@@ -18,6 +19,7 @@ const commands = [
 var listener = shortcuts.Listener()
 
 fn press(key: KeyEvent) {
+  if game.phase == :closed { return }
   match @listener.press(key, commands) {
     some(:start_over) => game.start_over()
     some(:pause) => game.pause()
@@ -34,7 +36,7 @@ task pause_when_away {
 }
 
 view Page() {
-  <main class="game dark" on.keydown={press(event)} on.keyup={steering.release(event)}>
+  <main class="game dark" class.closed={game.phase == :closed} on.keydown={press(event)} on.keyup={steering.release(event)}>
     <header>
       <h1>"Room Service " <em>"Until Spring"</em></h1>
       <Calendar/>
@@ -44,21 +46,23 @@ view Page() {
       if game.phase is :ready | :paused { <Prompt/> }
     </div>
     <Caption/>
-    <aside>
-      <Stopwatch/>
-      <Ticket/>
-      <label>
-        <input
-          type="checkbox"
-          role="switch"
-          checked={rivals.shows_hint}
-          on.change={rivals.toggle_hint()}
-        />
-        "Show the head waiter’s line"
-      </label>
-      <Keys/>
-    </aside>
+    <aside>if game.phase == :closed { <Results/> } else { <Duties/> }</aside>
   </main>
+}
+
+view Duties() {
+  <Stopwatch/>
+  <Ticket/>
+  <label>
+    <input
+      type="checkbox"
+      role="switch"
+      checked={rivals.shows_hint}
+      on.change={rivals.toggle_hint()}
+    />
+    "Show the head waiter’s line"
+  </label>
+  <Keys/>
 }
 
 view Prompt() {

@@ -1,4 +1,5 @@
 // The row of mornings, each with its best time. Any that has been reached can be skated again.
+import icons { Icon }
 import ./career
 import ./game
 import ./rules/thaw { morning_count }
@@ -9,7 +10,7 @@ pub view Calendar() {
     for day in 0..morning_count {
       <button
         class="plain"
-        aria-current={if day == game.day { "date" }}
+        aria-current={if day == game.day and game.phase != :closed { "date" }}
         disabled={not career.is_open(day)}
         on.click={game.go_to(day)}
       >
@@ -20,5 +21,14 @@ pub view Calendar() {
         </b>
       </button>
     }
+    <button
+      class="plain"
+      aria-current={if game.phase == :closed { "date" }}
+      disabled={not career.is_complete}
+      on.click={game.close_hotel()}
+    >
+      <small>"Spring"</small>
+      <Icon name={icons.sprout}/>
+    </button>
   </nav>
 }

@@ -1,8 +1,10 @@
 // The bar under the hotel, which says what's happening and what to do next.
 import ./career
+import ./closing { Playback }
 import ./game
 import ./rivals
 import ./rules/rating
+import ./rules/thaw { last_day }
 import ./stars { Stars }
 import ./wording { date, seconds }
 
@@ -22,9 +24,13 @@ pub view Caption() {
           <p>"Steer to carry on."</p>
         }
         :over => <Outcome/>
+        :closed => {
+          <h2>"Closed for the season"</h2>
+          <p>"Here’s every morning’s best route, laid over the thaw."</p>
+        }
       }
     </div>
-    <Buttons/>
+    if game.phase == :closed { <Playback/> } else { <Buttons/> }
   </div>
 }
 
@@ -35,7 +41,7 @@ view Buttons() {
   }
   if game.phase is :ready | :over and game.day < career.records.size {
     <button class="primary" autofocus={game.phase == :over} on.click={game.move_on()}>
-      "Next morning"
+      if game.day == last_day { "Close the hotel" } else { "Next morning" }
     </button>
   }
 }

@@ -13,6 +13,8 @@ live saved = storage.slot("logbook", Logbook {})
 // The best run of each morning that has been served, in order.
 pub live records = @saved.value.records(@season.building.seed, @mornings)
 
+pub live is_complete = @records.size == morning_count
+
 pub fn is_open(day: Day) -> Bool { day <= @records.size }
 
 pub fn hand_in(morning: Morning, run: Run) {

@@ -4,10 +4,11 @@ import ./rules/attempt { Attempt }
 import ./rules/skater { Controls, ticks_per_second }
 import ./rules/thaw { Day, last_day }
 import ./steering
+import ./time_lapse
 
 const night_milliseconds = 2400.0
 
-pub type Phase = night | ready | skating | paused | over
+pub type Phase = night | ready | skating | paused | over | closed
 
 pub var phase = Phase.ready
 pub var day: Day = min(career.records.size, last_day)
@@ -24,13 +25,16 @@ pub var night_left = 0.0
 pub live shown_ticks = F64(@lap.run.trail.size - 1) + @spare_ticks
 
 // The moment of the thaw that's on the screen.
-pub live shown_days = F64(@day) - @night_left
+pub live shown_days = if @phase == :closed { time_lapse.thawed_days } else { F64(@day) - @night_left }
+
+task show_finished_season { close_hotel() }
 
 // The clock waits for the player to push off, both at the start and after a pause.
 pub fn advance(milliseconds: F64, controls: Controls) {
   if @phase is :ready | :paused and controls.aim is not none { @phase = :skating }
   if @phase == :skating { skate(milliseconds, controls) }
   if @phase == :night { pass_night(milliseconds) }
+  if @phase == :closed { time_lapse.advance(milliseconds) }
 }
 
 fn skate(milliseconds: F64, controls: Controls) {
@@ -72,9 +76,16 @@ pub fn go_to(chosen: Day) {
 
 // Lets the night pass, if this morning's round has been served.
 pub fn move_on() {
-  tomorrow = Day.of(@day + 1) else return
+  tomorrow = Day.of(@day + 1) else return close_hotel()
   if not career.is_open(tomorrow) { return }
   go_to(tomorrow)
   @phase = :night
   @night_left = 1.0
+}
+
+// Shows the time lapse, if every morning has been served.
+pub fn close_hotel() {
+  if not career.is_complete { return }
+  @phase = :closed
+  time_lapse.play_from_start()
 }

@@ -1,6 +1,7 @@
 // Draws the state of play over the scenery.
 import browser
 import math { pi }
+import ./career
 import ./draw/camera { Camera }
 import ./draw/pen { Color, Pen, disc, ring }
 import ./draw/routes
@@ -9,9 +10,17 @@ import ./draw/waiter { Pose }
 import ./game
 import ./rivals
 import ./steering
+import ./time_lapse
 
 pub fn draw(pen: Pen, camera: Camera, seconds: F64) {
-  if game.phase == :night { draw_darkness(pen) } else { draw_morning(pen, camera, seconds) }
+  match game.phase {
+    :night => draw_darkness(pen)
+    :closed => {
+      routes.draw_season(pen, career.records, time_lapse.moment)
+      signs.draw_names(pen, career.season.building)
+    }
+    else => draw_morning(pen, camera, seconds)
+  }
 }
 
 fn draw_darkness(pen: Pen) {

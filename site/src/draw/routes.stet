@@ -1,8 +1,26 @@
 // The lines that runs have taken.
 import browser
-import ./pen { Pen, line }
+import ./pen { Pen, disc, line }
 import ../rules/run { Run }
 import ../rules/vector { Vector }
+
+// The mornings go from the colors of winter to those of spring.
+pub const day_colors: List<Literal> = [
+  "#ffffff", "#c3a6ff", "#5fd4ff", "#4ff0c0", "#b4f25c", "#ffe14d", "#ffa047", "#ff6f9f",
+]
+
+// Every day's route up to a moment of the season, with a spark at the tip of the latest.
+pub fn draw_season(pen: Pen, runs: [Run], days: F64) {
+  for day, run in runs {
+    share = min(days - F64(day), 1.0)
+    if share <= 0.0 { return }
+    ticks = share * F64(run.trail.size)
+    width = if share < 1.0 { 0.95 } else { 0.55 }
+    draw(pen, run, ticks, width + 0.4, "rgb(10 22 52 / 0.55)")
+    draw(pen, run, ticks, width, day_colors[day])
+    if share < 1.0 { disc(pen, run.position_at(ticks), 1.5, day_colors[day]) }
+  }
+}
 
 // The part of a run's line that was skated in its first `ticks`.
 pub fn draw(pen: Pen, run: Run, ticks: F64, width: F64, color: Str) {

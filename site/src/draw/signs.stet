@@ -2,6 +2,7 @@
 import browser
 import ./camera { Camera }
 import ./pen { Color, Pen, disc, glow, line, ring, write }
+import ../rules/hotel { Hotel }
 import ../rules/round { Round }
 import ../rules/run { Run }
 import ../rules/vector { Vector }
@@ -38,6 +39,15 @@ pub fn draw(pen: Pen, camera: Camera, round: Round, progress: Run, pulse: F64) {
     is_next,
     pulse,
   )
+}
+
+// Plain names for the places on the round, which leave room for the routes.
+pub fn draw_names(pen: Pen, building: Hotel) {
+  for room in building.guests.map(guest => guest.room) + [building.kitchen] {
+    (name, color) = if room == building.kitchen { ("KITCHEN", mint) } else { ("{room.number}", gold) }
+    disc(pen, room.spot().center(), reach, "rgb(16 26 51 / 0.55)")
+    write(pen, name, room.spot().center(), if room == building.kitchen { 1.7 } else { 2.5 }, color.css())
+  }
 }
 
 fn draw_call(pen: Pen, spot: Vector, number: Int, pulse: F64) {
