@@ -36,8 +36,10 @@ h2 { font-family: var(--font-heading) }
   padding: 0.6rem 1.25rem;
 }
 
-button:not(.primary, .plain, .ghost) { background-color: #283a68 }
-button:not(.primary, .plain, .ghost):hover { background-color: #334880 }
+:is(.caption, dialog) button:not(.primary, .ghost) { background-color: #283a68 }
+:is(.caption, dialog) button:not(.primary, .ghost):hover { background-color: #334880 }
+dialog { background: var(--dusk) }
+.tools { display: flex; margin-right: auto }
 
 h1 { margin: 0; font-size: 1.5rem; white-space: nowrap }
 h1 em { color: var(--mint); font-weight: 400 }
@@ -85,6 +87,9 @@ h1 em { color: var(--mint); font-weight: 400 }
   }
 
   .game > header, .game > aside { padding-inline: 1rem }
-  h1 { font-size: 1.2rem }
+  h1 { font-size: 1.05rem }
+  .game > header { column-gap: 0 }
+  .tools { margin: 0 -0.5rem 0 0 }
+  .tools button { padding-inline: 0.3rem; font-size: 0.75rem }
   .stage { border-radius: 0 }
 }

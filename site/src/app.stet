@@ -3,6 +3,7 @@ import ./calendar { Calendar }
 import ./caption { Caption }
 import ./closing { Results }
 import ./game
+import ./hotels { HotelChooser }
 import ./rink { Rink }
 import ./rivals
 import ./steering
@@ -36,9 +37,15 @@ task pause_when_away {
 }
 
 view Page() {
-  <main class="game dark" class.closed={game.phase == :closed} on.keydown={press(event)} on.keyup={steering.release(event)}>
+  <main
+    class="game dark"
+    class.closed={game.phase == :closed}
+    on.keydown={press(event)}
+    on.keyup={steering.release(event)}
+  >
     <header>
       <h1>"Room Service " <em>"Until Spring"</em></h1>
+      <div class="tools"><HotelChooser/></div>
       <Calendar/>
     </header>
     <div class="stage">
@@ -46,7 +53,9 @@ view Page() {
       if game.phase is :ready | :paused { <Prompt/> }
     </div>
     <Caption/>
-    <aside>if game.phase == :closed { <Results/> } else { <Duties/> }</aside>
+    <aside>
+      if game.phase == :closed { <Results/> } else { <Duties/> }
+    </aside>
   </main>
 }
 

@@ -26,7 +26,9 @@ pub view Caption() {
         :over => <Outcome/>
         :closed => {
           <h2>"Closed for the season"</h2>
-          <p>"Here’s every morning’s best route, laid over the thaw."</p>
+          <p>
+            "Here’s every morning’s best route, laid over the thaw. For a new season, change the hotel’s number."
+          </p>
         }
       }
     </div>

@@ -1,5 +1,7 @@
-.results { --background: var(--night); --card: var(--night); --border: var(--dusk) }
-.results :global(td) { padding: 0.45rem 0.5rem }
+.results { --border: var(--dusk) }
+.results :global(:is(div, table, tr, th, td)) { background: transparent }
+.results :global(td) { padding-block: 0.45rem }
+.results :global(:is(th, td):first-child) { padding-left: 0; text-align: left }
 .results :global(.stars) { color: var(--gold) }
 h2 { margin: 0; font-size: 1.6rem }
 p { margin: 0 0 0.5rem; color: var(--gold) }

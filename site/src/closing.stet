@@ -29,7 +29,7 @@ pub view Results() {
   live results =
     List.filled_by(career.records.size, day => result_of(career.mornings[day], career.records[day]))
   live columns = [
-    data_table.column("day", "Morning and order"),
+    data_table.column("day", "Morning and order", sortable: false),
     data_table.column("ticks", "Time", numeric: true),
     data_table.column("stars", "Stars"),
   ]

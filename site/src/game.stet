@@ -1,6 +1,7 @@
 // The state of play.
 import ./career
 import ./rules/attempt { Attempt }
+import ./rules/hotel { Seed }
 import ./rules/skater { Controls, ticks_per_second }
 import ./rules/thaw { Day, last_day }
 import ./steering
@@ -25,9 +26,24 @@ pub var night_left = 0.0
 pub live shown_ticks = F64(@lap.run.trail.size - 1) + @spare_ticks
 
 // The moment of the thaw that's on the screen.
-pub live shown_days = if @phase == :closed { time_lapse.thawed_days } else { F64(@day) - @night_left }
+pub live shown_days = if @phase == :closed {
+  time_lapse.thawed_days
+} else {
+  F64(@day) - @night_left
+}
 
-task show_finished_season { close_hotel() }
+task begin { pick_up_season() }
+
+// Goes to the first morning that has no time, or to the time lapse if they all have one.
+fn pick_up_season() {
+  go_to(min(career.records.size, last_day))
+  close_hotel()
+}
+
+pub fn change_hotel(seed: Seed) {
+  career.move_to(seed)
+  pick_up_season()
+}
 
 // The clock waits for the player to push off, both at the start and after a pause.
 pub fn advance(milliseconds: F64, controls: Controls) {

@@ -44,9 +44,20 @@ pub fn draw(pen: Pen, camera: Camera, round: Round, progress: Run, pulse: F64) {
 // Plain names for the places on the round, which leave room for the routes.
 pub fn draw_names(pen: Pen, building: Hotel) {
   for room in building.guests.map(guest => guest.room) + [building.kitchen] {
-    (name, color) = if room == building.kitchen { ("KITCHEN", mint) } else { ("{room.number}", gold) }
+    (name, color) = if room == building.kitchen {
+      ("KITCHEN", mint)
+    } else {
+      ("{room.number}", gold)
+    }
+
     disc(pen, room.spot().center(), reach, "rgb(16 26 51 / 0.55)")
-    write(pen, name, room.spot().center(), if room == building.kitchen { 1.7 } else { 2.5 }, color.css())
+    write(
+      pen,
+      name,
+      room.spot().center(),
+      if room == building.kitchen { 1.7 } else { 2.5 },
+      color.css(),
+    )
   }
 }
 

@@ -1,0 +1,43 @@
+import test_tabs { css, wait }
+import ./playing { clock, headline, open_after, open_game }
+import ./rules/season { Season }
+
+with test_tabs
+
+test "each hotel has its own round, address and times" {
+  tab = open_after([1563])
+  tab.click("Hotel No. 11")
+  tab.type("Hotel number", "77")
+  tab.click("Go there")
+  rooms = Season(77).morning(0).round.stops.map(stop => "{stop.guest.room.number}")
+  expect tab.texts(css(".ticket b"))[..5] == rooms
+  expect tab.address().ends_with("?hotel=77") and tab.texts(css("nav b"))[0] == "–"
+
+  tab.visit("/")
+  tab.click("Hotel No. 77")
+  tab.type("Hotel number", "11")
+  tab.click("Go there")
+  expect tab.texts(css("nav b"))[0] == "31.26"
+  expect tab.texts(css("nav [aria-current] small")) == ["Mar 14"]
+}
+
+test "a link opens its hotel, and a bad link opens the usual one" {
+  (query, number) = each(("42", 42), ("0", 11), ("igloo", 11))
+  expect open_game(address: "/?hotel={query}").is_visible("Hotel No. {number}")
+}
+
+test "choosing pauses a run, refuses a bad number, and can be canceled" {
+  tab = open_game()
+  tab.key_down("down")
+  wait(500ms)
+  tab.click("Hotel No. 11")
+  for number in ["", "10000"] {
+    tab.type("Hotel number", number)
+    expect tab.is_disabled("Go there")
+  }
+
+  tab.key_down("left")
+  wait(500ms)
+  tab.click("Cancel")
+  expect clock(tab) == "0.50" and headline(tab) == "Paused"
+}
