@@ -40,6 +40,8 @@ h2 { font-family: var(--font-heading) }
 :is(.caption, dialog) button:not(.primary, .ghost):hover { background-color: #334880 }
 dialog { background: var(--dusk) }
 .tools { display: flex; margin-right: auto }
+.tools > button { background: none; color: var(--frost) }
+.tools > button:hover { color: white }
 
 h1 { margin: 0; font-size: 1.5rem; white-space: nowrap }
 h1 em { color: var(--mint); font-weight: 400 }
@@ -87,9 +89,9 @@ h1 em { color: var(--mint); font-weight: 400 }
   }
 
   .game > header, .game > aside { padding-inline: 1rem }
-  h1 { font-size: 1.05rem }
+  h1 { font-size: 1rem }
   .game > header { column-gap: 0 }
   .tools { margin: 0 -0.5rem 0 0 }
-  .tools button { padding-inline: 0.3rem; font-size: 0.75rem }
+  .tools > button { padding-inline: 0.2rem; font-size: 0.75rem }
   .stage { border-radius: 0 }
 }

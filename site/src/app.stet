@@ -6,6 +6,7 @@ import ./game
 import ./hotels { HotelChooser }
 import ./rink { Rink }
 import ./rivals
+import ./sounds { SoundButton }
 import ./steering
 import ./ticket { Stopwatch, Ticket }
 
@@ -45,7 +46,7 @@ view Page() {
   >
     <header>
       <h1>"Room Service " <em>"Until Spring"</em></h1>
-      <div class="tools"><HotelChooser/></div>
+      <div class="tools"><HotelChooser/><SoundButton/></div>
       <Calendar/>
     </header>
     <div class="stage">

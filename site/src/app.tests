@@ -55,3 +55,11 @@ test "a whole round ticks off each room, and gets a time" {
   tab.reload()
   expect tab.texts(css("nav b"))[..2] == [seconds(run.trail.size), "–"]
 }
+
+test "the sound stays off once it's turned off" {
+  tab = open_game()
+  expect tab.attribute("Sound", "aria-pressed") == "true"
+  tab.click("Sound")
+  tab.reload()
+  expect tab.attribute("Sound", "aria-pressed") == "false"
+}

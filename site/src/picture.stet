@@ -6,11 +6,20 @@ import ./draw/camera { Camera }
 import ./draw/pen { Color, Pen, disc, ring }
 import ./draw/routes
 import ./draw/signs
+import ./draw/spray { Spray }
 import ./draw/waiter { Pose }
 import ./game
 import ./rivals
 import ./steering
 import ./time_lapse
+
+var spray = Spray()
+
+pub fn advance(milliseconds: F64) {
+  seconds = milliseconds / 1000.0
+  if game.phase == :skating { @spray.kick_up(game.lap.skater, seconds) }
+  @spray.settle(seconds)
+}
 
 pub fn draw(pen: Pen, camera: Camera, seconds: F64) {
   match game.phase {
@@ -35,6 +44,7 @@ fn draw_morning(pen: Pen, camera: Camera, seconds: F64) {
   pen.global_alpha = 0.6
   waiter.draw(pen, ghost_pose(), waiter.ghostly)
   pen.global_alpha = 1
+  @spray.draw(pen)
   waiter.draw(pen, player_pose(), waiter.livery)
   draw_joystick(pen, camera)
 }

@@ -1,5 +1,6 @@
 // The signs that show where to go.
 import browser
+import math { tau }
 import ./camera { Camera }
 import ./pen { Color, Pen, disc, glow, line, ring, write }
 import ../rules/hotel { Hotel }
@@ -19,8 +20,11 @@ pub fn draw(pen: Pen, camera: Camera, round: Round, progress: Run, pulse: F64) {
   for i, stop in round.stops {
     (spot, number) = (stop.guest.room.spot().center(), stop.guest.room.number)
     shown = camera.keep_in_view(spot, reach)
-    if progress.served_at[i] is not none {
+    if progress.served_at[i] is some(ticks) {
       draw_tick(pen, spot)
+      if not progress.is_over() {
+        draw_tips(pen, spot, F64(progress.trail.size - ticks) / 25.0)
+      }
     } else if shown == spot {
       draw_call(pen, spot, number, pulse)
     } else {
@@ -84,6 +88,15 @@ fn draw_tick(pen: Pen, spot: Vector) {
     0.6,
     mint.css(),
   )
+}
+
+// A ring of coins bursts from a room as it's served, and has faded when `age` reaches 1.
+fn draw_tips(pen: Pen, spot: Vector, age: F64) {
+  if age >= 1.0 { return }
+  for coin in 0..12 {
+    outward = Vector.at_angle(F64(coin) * tau / 12.0)
+    disc(pen, spot + outward * (3.0 + 8.0 * age.sqrt()), 0.7, gold.css(1.0 - age))
+  }
 }
 
 fn draw_frozen(pen: Pen, spot: Vector, number: Int) {
