@@ -18,7 +18,7 @@ pub fn Spray.kick_up(edit self, waiter: Skater, seconds: F64) {
   per_second = if waiter.is_wet { waiter.speed() * 1.5 } else { scraping }
   for _ in 0..(per_second * seconds + @rng.float()).to_int_clamped(0, 30) {
     scatter = Vector.at_angle(@rng.float() * tau) * (3.0 + @rng.float() * 12.0)
-    velocity = if waiter.is_wet { scatter * 0.4 } else { waiter.velocity * 0.8 + scatter }
+    velocity = if waiter.is_wet { scatter * 0.4 } else { waiter.velocity * 1.5 + scatter * 1.4 }
     @flecks.push(Fleck { position: waiter.position, velocity, is_water: waiter.is_wet })
   }
 }
