@@ -1,5 +1,5 @@
 import test_tabs { css, wait }
-import ./playing { clock, color_of, headline, open_game, skate_round }
+import ./playing { clock, color_of, headline, open_after, open_game, skate_round }
 import ./rules/head_waiter
 import ./rules/season { Season }
 import ./rules/vector { Vector }
@@ -62,4 +62,25 @@ test "the sound stays off once it's turned off" {
   tab.click("Sound")
   tab.reload()
   expect tab.attribute("Sound", "aria-pressed") == "false"
+}
+
+test "a run that never serves anyone goes cold, and gets no time" {
+  set_time_limit(5m)
+  tab = open_game()
+  tab.resize(320, 300)  // A small canvas is quicker to paint, for three minutes of frames.
+  tab.key_down("up")
+  wait(181s)
+  expect clock(tab) == "180.00" and headline(tab) == "Breakfast has gone cold"
+  expect tab.texts(css("nav b"))[0] == "–" and not tab.is_visible("Next morning")
+}
+
+test "the first screen and the last fit a phone" {
+  tab = open_after(List.filled(each(0, 8), 1500))
+  tab.resize(360, 740)
+  expect not tab.overflows_horizontally(css("html"))
+}
+
+test "random use never breaks the page" {
+  set_time_limit(5m)
+  open_after(List.filled(each(2, 8), 100)).run_random_steps(25)
 }

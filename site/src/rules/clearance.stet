@@ -1,6 +1,7 @@
 // What it means for a route to be wide enough.
 import ./field { Cell, Field }
 import ./hotel { rink_east, rink_north, rink_south, rink_west }
+import ./ice { is_within }
 
 // A route needs this many clear cells on every side. The waiter's radius is one and a half.
 const elbow_room = 2
@@ -53,4 +54,16 @@ pub fn is_passable(obstacles: Field, route: [Cell], from: Cell, to: Cell) -> Boo
   }
 
   true
+}
+
+// Melting never closes a way that was open, so it can't strand a guest.
+pub proof fn melting_keeps_routes_open(
+  earlier: Field,
+  later: Field,
+  route: [Cell],
+  from: Cell,
+  to: Cell,
+) {
+  require is_within(later, earlier) and is_wide_route(earlier, route, from, to)
+  claim is_wide_route(later, route, from, to)
 }

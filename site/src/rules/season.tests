@@ -60,3 +60,6 @@ test "the moments between mornings meet each morning, and gain no ice either" {
     expect later.ice != earlier.ice and later.ice.union(earlier.ice) == earlier.ice
   }
 }
+
+// Saved runs and shared links rely on this, so a change to the melting has to be deliberate.
+test "a seed melts as it always has" { expect fingerprint(Season(77)) == 209963690 }
