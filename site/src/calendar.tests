@@ -24,6 +24,7 @@ test "the night melts a wall, and can't be skated through" {
   wait(2s)
   expect tab.texts(css("nav [aria-current] small")) == ["Mar 14"] and clock(tab) == "0.00"
   expect color_of(tab, plug).b < 200
+  expect headline(tab) == "Mar 14: 91% of the ice is left"
 }
 
 test "changing mornings in the middle of a run drops that run" {
