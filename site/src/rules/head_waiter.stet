@@ -4,7 +4,7 @@ import ./field { Cell, Field }
 import ./pathfinding { Survey }
 import ./run { Run }
 import ./season { Morning }
-import ./skater { Controls, Skater, turn_between }
+import ./skater { Controls, Skater, ticks_per_second, turn_between }
 import ./vector { Vector }
 
 pub fn skate_round(morning: Morning) -> Run {
@@ -30,7 +30,10 @@ pub fn Pilot.new(morning: Morning) -> Pilot {
 pub fn Pilot.steer(self, lap: Attempt, obstacles: Field) -> Controls {
   (here, speed) = (lap.skater.position, lap.skater.speed())
   goal = @order.first_where(place => place > 0 and lap.run.served_at[place - 1] is none) else 0
-  line = way_to(@surveys[goal], here)
+  var line = way_to(@surveys[goal], here, 1)
+
+  // When he overshoots every route he carries on, unless that has wedged him in a nook.
+  if line.is_empty() and is_stuck(lap.run) { line = way_to(@surveys[goal], here, 2) }
   lookahead = (5.0 + speed * 0.25).to_int_clamped(0, line.size)
   target = line[..lookahead].last_where(point => is_in_view(obstacles, here, point))
     else line.first()
@@ -40,10 +43,21 @@ pub fn Pilot.steer(self, lap: Attempt, obstacles: Field) -> Controls {
   Controls { aim, is_braking: is_sharp_turn and speed > 12.0 }
 }
 
+// Whether the last two seconds have got him nowhere.
+fn is_stuck(run: Run) -> Bool {
+  now = F64(run.trail.size)
+  earlier = now - F64(2 * ticks_per_second)
+  earlier > 0.0 and run.position_at(earlier).distance_to(run.position_at(now)) < 0.5
+}
+
 // A skater fits closer to a wall than a route does, so this starts from the best cell nearby.
-fn way_to(goal: Survey, here: Vector) -> List<Vector> {
-  nearby = List.filled_by(9, i => Cell.nearest(here + Vector(F64(i % 3 - 1), F64(i / 3 - 1))))
-  start = nearby.min_by(cell => goal.cost_to(cell)) else panic("there are nine cells")
+fn way_to(goal: Survey, here: Vector, reach: Int) -> List<Vector> {
+  side = 2 * reach + 1
+  nearby = List.filled_by(side * side, i => {
+    Cell.nearest(here + Vector(F64(i % side - reach), F64(i / side - reach)))
+  })
+
+  start = nearby.min_by(cell => goal.cost_to(cell)) else panic("his own cell is nearby")
   (goal.route_to(start) else []).reversed().map(cell => cell.center())
 }
 

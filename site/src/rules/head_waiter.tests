@@ -20,6 +20,10 @@ test "every round can really be skated, well inside a minute" {
   }
 }
 
+test "the head waiter gets out of a nook that he has overshot into" {
+  expect skate_round(Season(2065).morning(4)).time() is some(400..=2500)
+}
+
 test "the thaw changes the best order of the rooms" {
   set_time_limit(120s)
   season = Season(each(1..=12))
