@@ -1,5 +1,6 @@
+import ./hotel { Seed }
 import ./season { Season }
-import ./thaw { morning_count }
+import ./thaw { Day, morning_count }
 
 // The rooms in order. A round is the same in both directions, so this gives the lesser of the two.
 fn room_order(today: Morning) -> List<Int> {
@@ -18,6 +19,12 @@ test "every round can really be skated, well inside a minute" {
   for day in 0..morning_count {
     expect skate_round(season.morning(day)).time() is some(400..=2500)
   }
+}
+
+// slow/every_hotel.stet tries them all.
+test "a round of any hotel can really be skated" (seed: Seed, day: Day) {
+  set_time_limit(120s)
+  expect skate_round(Season(seed).morning(day)).time() is some(400..=2500)
 }
 
 test "the head waiter gets out of a nook that he has overshot into" {
