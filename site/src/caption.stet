@@ -79,7 +79,7 @@ view Progress() {
 
 view Outcome() {
   if game.lap.run.time() is some(ticks) {
-    stars = rating.stars(ticks, rivals.head_waiters_run.trail.size)
+    stars = rating.stars(ticks, rivals.head_waiters_run)
     <h2>"Served in {seconds(ticks)} s " <Stars count={stars}/></h2>
     <p>{review(stars)}</p>
   } else {

@@ -21,7 +21,7 @@ fn result_of(morning: Morning, run: Run) -> Result {
     day: morning.day,
     order: rooms.join(" › "),
     ticks: run.trail.size,
-    stars: rating.stars(run.trail.size, head_waiter.skate_round(morning).trail.size),
+    stars: rating.stars(run.trail.size, head_waiter.skate_round(morning)),
   }
 }
 

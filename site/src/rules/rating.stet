@@ -2,8 +2,19 @@
 import ./run { Run }
 
 // Three stars for matching the head waiter, and two for being within a quarter of his time.
-pub fn stars(ticks: Int, head_waiters_ticks: Int) -> Int {
-  if ticks <= head_waiters_ticks { 3 } else if ticks * 4 <= head_waiters_ticks * 5 { 2 } else { 1 }
+pub fn stars(ticks: Int, head_waiters_run: Run) -> Int {
+  claim 1 <= result <= 3
+  claim (result == 3) == (head_waiters_run.time() is some(his) and ticks <= his)
+  claim (result >= 2) == (head_waiters_run.time() is some(his) and (ticks - his) * 4 <= his)
+
+  // If he didn't finish, there's nothing to match.
+  par = head_waiters_run.time() else return 1
+  if ticks <= par { 3 } else if ticks * 4 <= par * 5 { 2 } else { 1 }
+}
+
+pub proof fn speed_never_costs_a_star(faster: Int, slower: Int, head_waiters_run: Run) {
+  require faster <= slower
+  claim stars(faster, head_waiters_run) >= stars(slower, head_waiters_run)
 }
 
 // How many ticks a run is behind a rival's, at its finish or its latest delivery. The two may take
