@@ -16,7 +16,7 @@ pub live mornings = List.filled_by(morning_count, day => @season.morning(day))
 live saved = storage.slot("logbook", Logbook {})
 
 // The best run of each morning that has been served, in order.
-pub live records = @saved.value.records(@season.building.seed, @mornings)
+pub live records = @saved.value.records(@mornings)
 
 pub live is_complete = @records.size == morning_count
 
@@ -39,7 +39,4 @@ pub fn move_to(seed: Seed) {
 
 pub fn is_open(day: Day) -> Bool { day <= @records.size }
 
-pub fn hand_in(morning: Morning, run: Run) {
-  seed = @season.building.seed
-  @saved.change(book => book.offer(seed, morning, run))
-}
+pub fn hand_in(morning: Morning, run: Run) { @saved.change(book => book.offer(morning, run)) }

@@ -18,7 +18,7 @@ Result is fields.Fields
 fn result_of(morning: Morning, run: Run) -> Result {
   rooms = run.deliveries().map(it => "{morning.round.stops[it.stop].guest.room.number}")
   Result {
-    day: morning.day,
+    day: morning.shift.day,
     order: rooms.join(" › "),
     ticks: run.trail.size,
     stars: rating.stars(run.trail.size, head_waiter.skate_round(morning)),

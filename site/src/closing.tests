@@ -12,8 +12,8 @@ fn landmark(day: Int) -> Vector { Vector(20.0 + 15.0 * F64(day), 111.0) }
 // A run that jumps to its landmark, and then serves the rooms from the highest number down.
 fn run_by_landmark(morning: Morning) -> Run {
   (kitchen, spots) = (morning.round.kitchen, morning.round.spots())
-  var run = Run(kitchen, spots)
-  for _ in 0..4 { run.advance(Mark.at(landmark(morning.day))) }
+  var run = Run(morning.shift, kitchen, spots)
+  for _ in 0..4 { run.advance(Mark.at(landmark(morning.shift.day))) }
   for cell in spots.reversed() + [kitchen] { run.advance(Mark.at(cell.center())) }
   run
 }

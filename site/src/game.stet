@@ -14,7 +14,7 @@ pub type Phase = night | ready | skating | paused | over | closed
 pub var phase = Phase.ready
 pub var day: Day = min(career.records.size, last_day)
 pub live morning = career.mornings[@day]
-pub var lap = Attempt(@morning.round)
+pub var lap = Attempt(@morning)
 
 // The part of a tick that has gone by since the last whole one.
 var spare_ticks = 0.0
@@ -78,7 +78,7 @@ pub fn pause() {
 
 pub fn start_over() {
   steering.let_go()
-  @lap = Attempt(@morning.round)
+  @lap = Attempt(@morning)
   @spare_ticks = 0.0
   @night_left = 0.0
   @phase = :ready

@@ -25,7 +25,7 @@ pub fn open_game(address: Str = "/", saved: Str? = none) -> BrowserTab {
 pub fn open_with_runs(runs: [Run]) -> BrowserTab {
   season = Season(11)
   var book = Logbook {}
-  for day, run in runs { book.offer(11, season.morning(day), run) }
+  for day, run in runs { book.offer(season.morning(day), run) }
   open_game(saved: json.encode(book))
 }
 
@@ -54,7 +54,7 @@ pub fn color_of(tab: BrowserTab, place: Vector) -> TestColor {
 // Skates a whole round by the keyboard. It steers by its own copy of the run, which it returns.
 pub fn skate_round(tab: BrowserTab, morning: Morning) -> Run {
   pilot = Pilot(morning)
-  var lap = Attempt(morning.round), held = List<Text>()
+  var lap = Attempt(morning), held = List<Text>()
   while not lap.run.is_over() {
     wanted = pilot.steer(lap, morning.round.obstacles)
     exact = Vector.at_angle(((wanted.aim else 0.0) * 4.0 / pi).round() * pi / 4.0)

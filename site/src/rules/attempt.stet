@@ -6,14 +6,16 @@ import ./skater { Controls, Skater }
 
 pub type Attempt { pub readonly skater: Skater, pub readonly run: Run }
 
-pub fn Attempt.new(round: Round) -> Attempt {
+pub fn Attempt.new(morning: Morning) -> Attempt {
   // The referee asks for just the rooms that are on the round.
-  claim result.run.spots == round.stops.map(stop => stop.guest.room.spot())
-  claim result.run.kitchen == round.kitchen and result.run.trail.is_empty()
+  claim result.run.spots == morning.round.stops.map(stop => stop.guest.room.spot())
+  claim result.run.kitchen == morning.round.kitchen and result.run.trail.is_empty()
+  claim result.run.shift == morning.shift
 
+  round = morning.round
   Attempt {
     skater: Skater { position: round.kitchen.center(), heading: way_out(round) },
-    run: Run(round.kitchen, round.spots()),
+    run: Run(morning.shift, round.kitchen, round.spots()),
   }
 }
 

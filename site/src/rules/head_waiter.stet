@@ -9,7 +9,7 @@ import ./vector { Vector }
 
 pub fn skate_round(morning: Morning) -> Run {
   pilot = Pilot(morning)
-  var lap = Attempt(morning.round)
+  var lap = Attempt(morning)
   while not lap.run.is_over() {
     lap.advance(pilot.steer(lap, morning.round.obstacles), morning)
   }

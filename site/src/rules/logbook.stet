@@ -2,48 +2,49 @@
 // referee judge a trail again whenever it's read.
 import codec
 import json { Json }
-import ./hotel { Seed }
 import ./run { Mark, Run, completes }
-import ./season { Morning }
+import ./season { Morning, Shift }
 
 pub data Logbook { trails: Map<Text, Text> = Map() }
 pub Logbook is Json
 
-fn entry_name(seed: Seed, morning: Morning) -> Text { "{seed}/{morning.day}" }
+fn entry_name(shift: Shift) -> Text { "{shift.seed}/{shift.day}" }
 
-pub fn Logbook.best(self, seed: Seed, morning: Morning) -> Run? {
+pub fn Logbook.best(self, morning: Morning) -> Run? {
   // Whatever was saved, a record calls at every room on this morning's round.
   claim if result is some(record) {
     completes(record.trail, morning.round.spots(), morning.round.kitchen)
   }
 
-  trail = try unpack(try @trails.get(entry_name(seed, morning)))
-  var replay = Run(morning.round.kitchen, morning.round.spots())
+  trail = try unpack(try @trails.get(entry_name(morning.shift)))
+  var replay = Run(morning.shift, morning.round.kitchen, morning.round.spots())
   for mark in trail { replay.advance(mark) }
   if replay.time() is none { none } else { replay }
 }
 
 // Saves a run if it's the morning's best so far.
-pub fn Logbook.offer(edit self, seed: Seed, morning: Morning, run: Run) {
-  // An unfinished run is never saved, and a slower one never replaces a record.
-  claim if run.time() is none { identical(self, old self) }
-  claim if old @best(seed, morning) is some(record) and record.trail.size <= run.trail.size {
+pub fn Logbook.offer(edit self, morning: Morning, run: Run) {
+  // A run that's unfinished or of another morning is never saved, and a slower one never replaces a
+  // record.
+  claim if run.time() is none or not run.is_of(morning) { identical(self, old self) }
+  claim if old @best(morning) is some(record) and record.trail.size <= run.trail.size {
     identical(self, old self)
   }
 
   claim every name, trail in old @trails {
-    name == entry_name(seed, morning) or @trails.get(name) == trail
+    name == entry_name(morning.shift) or @trails.get(name) == trail
   }
 
+  if not run.is_of(morning) { return }
   ticks = run.time() else return
-  if @best(seed, morning) is some(record) and record.trail.size <= ticks { return }
-  @trails[entry_name(seed, morning)] = pack(run.trail)
+  if @best(morning) is some(record) and record.trail.size <= ticks { return }
+  @trails[entry_name(morning.shift)] = pack(run.trail)
 }
 
 // The best runs from the first morning on, up to the first one that has none.
-pub fn Logbook.records(self, seed: Seed, mornings: [Morning]) -> List<Run> {
+pub fn Logbook.records(self, mornings: [Morning]) -> List<Run> {
   var records = List<Run>()
-  for morning in mornings { records.push(@best(seed, morning) else return records) }
+  for morning in mornings { records.push(@best(morning) else return records) }
   records
 }
 

@@ -1,5 +1,6 @@
 // The referee. It's told where the waiter is at each tick, and it alone gives out times.
 import ./field { Cell }
+import ./season { Morning, Shift }
 import ./skater { ticks_per_second }
 import ./vector { Vector }
 
@@ -31,6 +32,7 @@ fn Mark.is_at(self, spot: Cell) -> Bool {
 }
 
 pub type Run {
+  pub readonly shift: Shift,
   pub readonly kitchen: Cell,
   pub readonly spots: List<Cell>,
   // Where the waiter was at the end of each tick.
@@ -54,8 +56,13 @@ pub spec fn completes(trail: [Mark], spots: [Cell], kitchen: Cell) -> Bool {
   }
 }
 
-pub fn Run.new(kitchen: Cell, take spots: List<Cell>) -> Run {
-  Run { kitchen, trail: [], served_at: List<Int?>.filled(spots.size, none), spots }
+pub fn Run.new(shift: Shift, kitchen: Cell, take spots: List<Cell>) -> Run {
+  Run { shift, kitchen, trail: [], served_at: List<Int?>.filled(spots.size, none), spots }
+}
+
+// Two mornings can have the same rooms, and different walls between them.
+pub fn Run.is_of(self, morning: Morning) -> Bool {
+  @shift == morning.shift and @kitchen == morning.round.kitchen and @spots == morning.round.spots()
 }
 
 // The time that counts, in ticks.
@@ -73,7 +80,7 @@ pub fn Run.is_all_served(self) -> Bool { @served_at.all(ticks => ticks is not no
 pub fn Run.is_over(self) -> Bool { @time() is not none or @trail.size >= most_ticks }
 
 pub fn Run.advance(edit self, mark: Mark) {
-  claim @kitchen == old @kitchen and @spots == old @spots
+  claim @shift == old @shift and @kitchen == old @kitchen and @spots == old @spots
 
   // Every tick is counted, and nothing changes a run once it's over.
   claim if old @is_over() { identical(self, old self) } else { @trail == old @trail + [mark] }

@@ -14,8 +14,16 @@ pub type Season { pub readonly building: Hotel, pub readonly stages: List<Stage>
     every earlier in 0..later { is_within(@stages[later].ice, @stages[earlier].ice) }
   }
 
-// All that matters to a skater on one morning.
-pub data Morning { day: Day, round: Round, puddles: Field, terrain: Terrain }
+// Which morning it is, and at which hotel.
+pub data Shift { seed: Seed, day: Day }
+
+// All that matters to a skater on one morning. Only a season can make one.
+pub type Morning {
+  pub readonly shift: Shift,
+  pub readonly round: Round,
+  pub readonly puddles: Field,
+  pub readonly terrain: Terrain,
+}
 
 // This can't reach the clock, chance or anything else outside, so a seed always melts the same way.
 pub fn Season.new(seed: Seed) -> Season uses nothing {
@@ -32,7 +40,7 @@ pub fn Season.morning(self, day: Day) -> Morning {
   terrain = Terrain(obstacles, stage.puddles)
   kitchen = @building.kitchen.spot()
   Morning {
-    day,
+    shift: Shift { seed: @building.seed, day },
     round: Round(obstacles, kitchen, @building.guests, terrain.survey(kitchen)),
     puddles: stage.puddles,
     terrain,
