@@ -14,7 +14,7 @@ pub type Depth = Int where -deepest <= it <= deepest
 // How much of a cell at this depth is inside its region, in thousandths.
 pub fn share_covered(depth: Depth) -> Int { (depth + depth_per_cell / 2).clamp(0, depth_per_cell) }
 
-pub data Cell { x: Int, y: Int }
+pub data Cell { x: Int, y: Int } where 0 <= x < columns and 0 <= y < rows
 
 pub fn Cell.nearest(point: Vector) -> Cell {
   Cell {

@@ -10,16 +10,28 @@ pub Logbook is Json
 
 fn entry_name(shift: Shift) -> Text { "{shift.seed}/{shift.day}" }
 
+proof fn names_differ(one: Shift, other: Shift) {
+  claim one == other or entry_name(one) != entry_name(other)
+}
+
 pub fn Logbook.best(self, morning: Morning) -> Run? {
   // Whatever was saved, a record calls at every room on this morning's round.
   claim if result is some(record) {
-    completes(record.trail, morning.round.spots(), morning.round.kitchen)
+    record.is_of(morning) and completes(record.trail, morning.round.spots(), morning.round.kitchen)
   }
 
-  trail = try unpack(try @trails.get(entry_name(morning.shift)))
-  var replay = Run(morning.shift, morning.round.kitchen, morning.round.spots())
-  for mark in trail { replay.advance(mark) }
-  if replay.time() is none { none } else { replay }
+  record = replay(try unpack(try @trails.get(entry_name(morning.shift))), morning)
+  if record.time() is none { none } else { record }
+}
+
+// The referee follows a trail until the run is over, and ignores the rest.
+fn replay(trail: [Mark], morning: Morning) -> Run {
+  claim result.is_of(morning) and result.trail.is_prefix_of(trail)
+  claim result.trail.size == trail.size or result.is_over()
+
+  var run = Run(morning.shift, morning.round.kitchen, morning.round.spots())
+  for mark in trail { run.advance(mark) }
+  run
 }
 
 // Saves a run if it's the morning's best so far.
@@ -31,6 +43,19 @@ pub fn Logbook.offer(edit self, morning: Morning, run: Run) {
     identical(self, old self)
   }
 
+  // A first or faster run is kept, and reads back just as it was skated.
+  spec is_faster = old @best(morning) is not some(record) or run.trail.size < record.trail.size
+  claim if run.is_of(morning) and run.time() is not none and is_faster { @best(morning) == run }
+
+  // Whatever is offered, the morning's best is at least as good as it was, and no other changes.
+  claim if old @best(morning) is some(before) {
+    @best(morning) is some(after) and after.trail.size <= before.trail.size
+  }
+
+  claim every other: Morning {
+    other.shift == morning.shift or @best(other) == old @best(other)
+  }
+
   claim every name, trail in old @trails {
     name == entry_name(morning.shift) or @trails.get(name) == trail
   }
@@ -39,18 +64,38 @@ pub fn Logbook.offer(edit self, morning: Morning, run: Run) {
   ticks = run.time() else return
   if @best(morning) is some(record) and record.trail.size <= ticks { return }
   @trails[entry_name(morning.shift)] = pack(run.trail)
+  prove every other: Shift {
+    other == morning.shift or entry_name(other) != entry_name(morning.shift)
+  } by {
+    names_differ(other, morning.shift)
+  }
 }
 
 // The best runs from the first morning on, up to the first one that has none.
 pub fn Logbook.records(self, mornings: [Morning]) -> List<Run> {
+  claim result.size <= mornings.size
+  claim every day in 0..result.size { @best(mornings[day]) == result[day] }
+  claim result.size == mornings.size or @best(mornings[result.size]) is none
+
   var records = List<Run>()
   for morning in mornings { records.push(@best(morning) else return records) }
   records
 }
 
+// Each mark takes four bytes.
+spec fn spells(bytes: [u8], trail: [Mark]) -> Bool {
+  bytes.size == 4 * trail.size and every i in 0..trail.size {
+    bytes.be16(4 * i) == u16.wrap(trail[i].x) and bytes.be16(4 * i + 2) == u16.wrap(trail[i].y)
+  }
+}
+
 fn pack(trail: [Mark]) -> Text {
+  claim unpack(result) is some(read) and read == trail
+
   var bytes = List<u8>()
-  for mark in trail {
+  for at, mark in trail {
+    invariant spells(bytes, trail[..at])
+
     bytes.put_be16(u16.wrap(mark.x))
     bytes.put_be16(u16.wrap(mark.y))
   }
@@ -59,6 +104,11 @@ fn pack(trail: [Mark]) -> Text {
 }
 
 fn unpack(text: Str) -> List<Mark>? {
+  claim (result is not none) == (codec.from_base64(text) is some(saved) and saved.size % 4 == 0)
+  claim if result is some(read) {
+    codec.from_base64(text) is some(saved) and spells(saved, read)
+  }
+
   bytes = try codec.from_base64(text)
   var trail = List<Mark>()
   for at in 0..bytes.size by 4 {

@@ -1,5 +1,5 @@
 // How one run compares with another.
-import ./run { Run }
+import ./run { Run, most_ticks }
 
 // Three stars for matching the head waiter, and two for being within a quarter of his time.
 pub fn stars(ticks: Int, head_waiters_run: Run) -> Int {
@@ -13,7 +13,7 @@ pub fn stars(ticks: Int, head_waiters_run: Run) -> Int {
 }
 
 pub proof fn speed_never_costs_a_star(faster: Int, slower: Int, head_waiters_run: Run) {
-  require faster <= slower
+  require 0 <= faster <= slower <= most_ticks
   claim stars(faster, head_waiters_run) >= stars(slower, head_waiters_run)
 }
 

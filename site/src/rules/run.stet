@@ -41,11 +41,20 @@ pub type Run {
   pub readonly served_at: List<Int?>,
 }
   claim @served_at.size == @spots.size
+  // The clock stops at the finish, or after three minutes.
+  claim every ticks in 0..@trail.size { not completes(@trail[..ticks], @spots, @kitchen) }
+  claim @trail.size <= 180 * 50
   // A room counts as served exactly if the waiter has been there.
   claim every i in 0..@spots.size {
     match @served_at[i] {
       some(ticks) => 1 <= ticks <= @trail.size and @trail[ticks - 1].is_at(@spots[i])
       none => every mark in @trail { not mark.is_at(@spots[i]) }
+    }
+  }
+  // It's the first visit that counts.
+  claim every i in 0..@spots.size {
+    if @served_at[i] is some(ticks) {
+      every earlier in 0..ticks - 1 { not @trail[earlier].is_at(@spots[i]) }
     }
   }
 
