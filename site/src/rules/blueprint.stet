@@ -25,6 +25,8 @@ table Facing | sign: F64 {
 data Wing { passage: Shape, rooms: List<Room> }
 
 pub fn design(seed: Seed) -> Hotel {
+  claim result.seed == seed
+
   var rng = random.new(seed)
   north = outer_row(edit rng, 101, 9.0, :south)
   south = outer_row(edit rng, 301, 89.0, :north)

@@ -41,8 +41,27 @@ pub fn Field.covers(self, point: Vector) -> Bool { @depths[Cell.nearest(point).i
 
 pub fn Field.area(self) -> Int { @depths.sum(depth => share_covered(depth)) / depth_per_cell }
 
+// The cell is inside the shape by more than a hair.
+spec fn is_inside(shape: Shape, cell: Cell) -> Bool {
+  shape.depth_at(F64(cell.x), F64(cell.y)) >= 0.01
+}
+
+pub spec fn Field.includes(self, shape: Shape) -> Bool {
+  every cell: Cell {
+    if is_inside(shape, cell) { @depths[cell.y * columns + cell.x] > 0 }
+  }
+}
+
 pub fn Field.add(edit self, shape: Shape) {
-  for (index, depth) in depths_near(shape) { @depths[index] = max(@depths[index], depth) }
+  claim @includes(shape)
+  claim every i in 0..cell_count { @depths[i] >= (old @depths)[i] }
+
+  near = depths_near(shape)
+  for at, (index, depth) in near {
+    invariant every done in near[..at] { 0 <= done.0 < cell_count and @depths[done.0] >= done.1 }
+
+    @depths[index] = max(@depths[index], depth)
+  }
 }
 
 pub fn Field.carve(edit self, shape: Shape) {
@@ -70,18 +89,61 @@ pub fn Field.core(self, margin: u16) -> Field {
   Field { depths: List<Depth>.filled_by(cell_count, i => max(@depths[i] - Int(margin), -deepest)) }
 }
 
+spec fn lists(found: [(Int, Depth)], cell: Cell) -> Bool {
+  any entry in found { entry.0 == cell.y * columns + cell.x and entry.1 > 0 }
+}
+
 // The index and the depth of each cell that's near enough to a shape for it to matter.
 fn depths_near(shape: Shape) -> List<(Int, Depth)> {
-  margin = F64(deepest / depth_per_cell)
-  reach = Vector(shape.width / 2.0 + margin, shape.height / 2.0 + margin)
-  (first, last) = (Cell.nearest(shape.center - reach), Cell.nearest(shape.center + reach))
+  claim every cell: Cell {
+    if is_inside(shape, cell) { lists(result, cell) }
+  }
+
+  (first, last) = corners_around(shape)
   var found = List<(Int, Depth)>()
-  for y in first.y..=last.y {
-    for x in first.x..=last.x {
+  for y in first.y..last.y + 1 {
+    invariant every cell: Cell {
+      if is_inside(shape, cell) and cell.y < y { lists(found, cell) }
+    }
+
+    for x in first.x..last.x + 1 {
+      invariant every cell: Cell {
+        if is_inside(shape, cell) and (cell.y < y or (cell.y == y and cell.x < x)) {
+          lists(found, cell)
+        }
+      }
+
       depth = shape.depth_at(F64(x), F64(y)) * F64(depth_per_cell)
       found.push((y * columns + x, depth.to_int_clamped(-deepest, deepest)))
     }
   }
 
   found
+}
+
+fn corners_around(shape: Shape) -> (Cell, Cell) {
+  claim every cell: Cell {
+    if is_inside(shape, cell) {
+      result.0.x <= cell.x <= result.1.x and result.0.y <= cell.y <= result.1.y
+    }
+  }
+
+  margin = F64(deepest / depth_per_cell)
+  reach = Vector(shape.width / 2.0 + margin, shape.height / 2.0 + margin)
+  (first, last) = (Cell.nearest(shape.center - reach), Cell.nearest(shape.center + reach))
+  prove every cell: Cell {
+    if is_inside(shape, cell) { first.x <= cell.x <= last.x and first.y <= cell.y <= last.y }
+  } by {
+    spans(cell.x, shape.center.x, shape.width, columns - 1)
+    spans(cell.y, shape.center.y, shape.height, rows - 1)
+  }
+
+  (first, last)
+}
+
+proof fn spans(at: Int, middle: F64, size: F64, most: Int) {
+  require 0 <= at <= most <= 1000 and middle.abs() <= 1000.0 and size.abs() <= 1000.0
+  require (F64(at) - middle).abs() <= size / 2.0 + 0.01
+  claim (middle - (size / 2.0 + 6.0)).round().to_int_clamped(0, most) <= at
+  claim (middle + (size / 2.0 + 6.0)).round().to_int_clamped(0, most) >= at
 }

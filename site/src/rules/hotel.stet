@@ -64,8 +64,15 @@ pub fn Hotel.walls(self) -> Field {
   walls
 }
 
+pub spec fn Hotel.is_furnished_in(self, obstacles: Field) -> Bool {
+  (every room in @rooms { obstacles.includes(room.bed) })
+    and every stove in @stoves { obstacles.includes(shape.circle(stove.center, stove_radius)) }
+}
+
 // The things that are in a skater's way, and never melt.
 pub fn Hotel.furniture(self) -> Field {
+  claim @is_furnished_in(result)
+
   var furniture = Field.empty()
   for room in @rooms { furniture.add(room.bed) }
   for stove in @stoves { furniture.add(shape.circle(stove.center, stove_radius)) }

@@ -9,6 +9,7 @@ import ./thaw { Day, Stage, morning_count }
 
 pub type Season { pub readonly building: Hotel, pub readonly stages: List<Stage>, furniture: Field }
   claim @stages.size == morning_count
+  claim @furniture == @building.furniture() and @building.is_furnished_in(@furniture)
   // Ice never grows back.
   claim every later in 0..@stages.size {
     every earlier in 0..later { is_within(@stages[later].ice, @stages[earlier].ice) }
@@ -27,13 +28,22 @@ pub type Morning {
 
 // This can't reach the clock, chance or anything else outside, so a seed always melts the same way.
 pub fn Season.new(seed: Seed) -> Season uses nothing {
+  claim result.building.seed == seed
+  claim result.stages[0].ice == result.building.walls()
+
   building = blueprint.design(seed)
   Season { stages: thaw.thaw(building), furniture: building.furniture(), building }
 }
 
-pub fn Season.morning(self, day: Day) -> Morning {
-  // The round is checked against all of this morning's ice.
+pub fn Season.morning(self, day: Day) -> Morning uses nothing {
+  claim result.shift == Shift { seed: @building.seed, day }
+  claim result.round.kitchen == @building.kitchen.spot()
+  claim result.puddles == @stages[day].puddles
+
+  // The round is checked against all of this morning's ice, every bed and stove, and nothing else.
   claim is_within(@stages[day].ice, result.round.obstacles)
+  claim @building.is_furnished_in(result.round.obstacles)
+  claim result.round.obstacles == @stages[day].ice.union(@furniture)
 
   stage = @stages[day]
   obstacles = stage.ice.union(@furniture)

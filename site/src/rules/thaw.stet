@@ -15,7 +15,7 @@ const spells_per_night = 3
 pub data Stage { ice: Field, puddles: Field }
 
 pub fn thaw(building: Hotel) -> List<Stage> {
-  claim result.size == morning_count
+  claim result.size == morning_count and result[0].ice == building.walls()
 
   // No cell has more ice on a later morning than on any earlier one.
   claim every later in 0..result.size {
