@@ -12,7 +12,7 @@ spec fn is_clear(obstacles: Field, x: Int, y: Int) -> Bool {
     and obstacles.depths[y * field.columns + x] <= 0
 }
 
-spec fn is_clear_around(obstacles: Field, cell: Cell) -> Bool {
+pub spec fn is_clear_around(obstacles: Field, cell: Cell) -> Bool {
   every y in cell.y - 2..=cell.y + 2 {
     every x in cell.x - 2..=cell.x + 2 { is_clear(obstacles, x, y) }
   }
@@ -27,6 +27,10 @@ pub spec fn is_wide_route(obstacles: Field, route: [Cell], from: Cell, to: Cell)
     and every i in 1..route.size {
       -1 <= route[i].x - route[i - 1].x <= 1 and -1 <= route[i].y - route[i - 1].y <= 1
     }
+}
+
+pub spec fn is_reachable(obstacles: Field, from: Cell, to: Cell) -> Bool {
+  any route: List<Cell> { is_wide_route(obstacles, route, from, to) }
 }
 
 pub fn has_elbow_room(obstacles: Field, cell: Cell) -> Bool {

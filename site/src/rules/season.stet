@@ -37,8 +37,8 @@ pub fn Season.new(seed: Seed) -> Season uses nothing {
 
 pub fn Season.morning(self, day: Day) -> Morning uses nothing {
   claim result.shift == Shift { seed: @building.seed, day }
-  claim result.round.kitchen == @building.kitchen.spot()
-  claim result.puddles == @stages[day].puddles
+  claim result.round.kitchen == @building.kitchen.spot() and result.round.is_for(@building.guests)
+  claim result.puddles == @stages[day].puddles and result.terrain.is_of(result.round.obstacles)
 
   // The round is checked against all of this morning's ice, every bed and stove, and nothing else.
   claim is_within(@stages[day].ice, result.round.obstacles)
@@ -51,9 +51,21 @@ pub fn Season.morning(self, day: Day) -> Morning uses nothing {
   kitchen = @building.kitchen.spot()
   Morning {
     shift: Shift { seed: @building.seed, day },
-    round: Round(obstacles, kitchen, @building.guests, terrain.survey(kitchen)),
+    round: Round(obstacles, kitchen, @building.guests, terrain),
     puddles: stage.puddles,
     terrain,
+  }
+}
+
+// The thaw never closes a route, or takes a guest off the round.
+pub proof fn Season.strands_nobody(self, earlier: Day, later: Day) {
+  require earlier <= later
+  claim if @morning(earlier) returns before and @morning(later) returns after {
+    after.round.carries_on_from(before.round)
+  }
+
+  if @morning(earlier) returns before and @morning(later) returns after {
+    round.melting_keeps_stops(before.round, after.round, @building.guests)
   }
 }
 
