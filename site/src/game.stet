@@ -16,6 +16,8 @@ pub var day: Day = min(career.records.size, last_day)
 pub live morning = career.mornings[@day]
 pub var lap = Attempt(@morning)
 
+tested claim @lap.run.is_of(@morning)
+
 // The part of a tick that has gone by since the last whole one.
 var spare_ticks = 0.0
 

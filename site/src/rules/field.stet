@@ -16,6 +16,10 @@ pub fn share_covered(depth: Depth) -> Int { (depth + depth_per_cell / 2).clamp(0
 
 pub data Cell { x: Int, y: Int } where 0 <= x < columns and 0 <= y < rows
 
+pub spec fn is_on_grid(point: Vector) -> Bool {
+  0.0 <= point.x <= F64(columns) and 0.0 <= point.y <= F64(rows)
+}
+
 pub fn Cell.nearest(point: Vector) -> Cell {
   Cell {
     x: point.x.round().to_int_clamped(0, columns - 1),

@@ -8,6 +8,8 @@ import ./skater { Controls, Skater, ticks_per_second, turn_between }
 import ./vector { Vector }
 
 pub fn skate_round(morning: Morning) -> Run {
+  claim result.is_of(morning) and result.is_over()
+
   pilot = Pilot(morning)
   var lap = Attempt(morning)
   while not lap.run.is_over() {

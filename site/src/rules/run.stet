@@ -1,5 +1,5 @@
 // The referee. It's told where the waiter is at each tick, and it alone gives out times.
-import ./field { Cell }
+import ./field { Cell, is_on_grid }
 import ./season { Morning, Shift }
 import ./skater { ticks_per_second }
 import ./vector { Vector }
@@ -16,6 +16,12 @@ const marks_per_cell = 32
 pub data Mark { x: i16, y: i16 }
 
 pub fn Mark.at(position: Vector) -> Mark {
+  // Anywhere on the grid, a mark is within a 32nd of a cell of the truth.
+  claim if is_on_grid(position) {
+    (F64(result.x) - position.x * 32.0).abs() <= 1.001
+      and (F64(result.y) - position.y * 32.0).abs() <= 1.001
+  }
+
   scaled = position * F64(marks_per_cell)
   Mark { x: i16(scaled.x.to_int_clamped(0, 32767)), y: i16(scaled.y.to_int_clamped(0, 32767)) }
 }

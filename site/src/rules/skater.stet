@@ -1,6 +1,6 @@
 // How a waiter moves on skates. Speeds are in cells a second.
 import math { pi, tau }
-import ./field { Field }
+import ./field { Field, is_on_grid }
 import ./hotel { rink }
 import ./outline
 import ./vector { Vector }
@@ -37,8 +37,17 @@ pub data Skater {
 
 pub fn Skater.speed(self) -> F64 { @velocity.length() }
 
+spec fn has_room_at(obstacles: Field, position: Vector) -> Bool {
+  is_on_grid(position)
+    and rink.depth_at(position.x, position.y) >= radius
+    and outline.nearest(obstacles, position, radius) is none
+}
+
 // Moves on by one tick.
 pub fn Skater.skate(edit self, controls: Controls, obstacles: Field, puddles: Field) {
+  // A skater never moves to a place where they overlap the curb or an obstacle's outline.
+  claim identical(@position, old @position) or has_room_at(obstacles, @position)
+
   @steer(controls)
   if controls.is_braking { @brake() } else { @carve() }
   @is_wet = puddles.covers(@position)
@@ -99,6 +108,9 @@ fn Skater.bounce_off(edit self, wall: Vector) {
 }
 
 fn touching(obstacles: Field, position: Vector) -> Vector? {
+  claim if result is none { has_room_at(obstacles, position) }
+
+  proof rink_is_on_grid(position)
   if rink.depth_at(position.x, position.y) >= radius {
     return outline.nearest(obstacles, position, radius)
   }
@@ -111,4 +123,17 @@ fn touching(obstacles: Field, position: Vector) -> Vector? {
   ]
 
   curbs.min_by(curb => curb.distance_to(position))
+}
+
+proof fn rink_is_on_grid(point: Vector) {
+  claim if rink.depth_at(point.x, point.y) >= radius { is_on_grid(point) }
+
+  prove rink.center.x == 86.0
+    and rink.center.y == 58.0
+    and rink.width == 160.0
+    and rink.height == 104.0
+    and rink.rounding == 0.0
+  prove if rink.depth_at(point.x, point.y) >= radius {
+    (point.x - 86.0).abs() - 80.0 + 0.0 <= 0.0 and (point.y - 58.0).abs() - 52.0 + 0.0 <= 0.0
+  }
 }
