@@ -80,6 +80,10 @@ pub fn Field.union(self, other: Field) -> Field {
 
 // The region as it is some share of the way to becoming another.
 pub fn Field.toward(self, other: Field, share: F64) -> Field {
+  claim every i in 0..cell_count {
+    min(@depths[i], other.depths[i]) <= result.depths[i] <= max(@depths[i], other.depths[i])
+  }
+
   parts = (share * 256.0).to_int_clamped(0, 256)
   depths = List<Depth>.filled_by(cell_count, i => {
     @depths[i] + (other.depths[i] - @depths[i]) * parts / 256

@@ -71,6 +71,13 @@ pub proof fn Season.strands_nobody(self, earlier: Day, later: Day) {
 
 // The hotel at any moment, counted in days from the first morning.
 pub fn Season.stage_at(self, days: F64) -> Stage {
+  // A picture between two mornings has no more ice than the first, and no less than the second.
+  claim every night in 0..thaw.last_day {
+    if F64(night) <= days < F64(night + 1) {
+      is_within(result.ice, @stages[night].ice) and is_within(@stages[night + 1].ice, result.ice)
+    }
+  }
+
   day = days.to_int_clamped(0, thaw.last_day - 1)
   (before, after, share) = (@stages[day], @stages[day + 1], days - F64(day))
   Stage {
