@@ -12,9 +12,9 @@ import ./rules/skater { Controls }
 import ./rules/vector { Vector }
 
 // At ten frames a second, each frame is exactly five ticks.
-pub fn open_game(address: Str = "/", saved: Str? = none) -> BrowserTab {
+pub fn open_game(address: Str = "/", saved: Str? = none, frame_rate: Int = 10) -> BrowserTab {
   tab = open_blank_tab()
-  tab.set_frame_rate(10)
+  tab.set_frame_rate(frame_rate)
   tab.store(:local, "logbook", saved)
   tab.visit(address)
   wait(300ms)
@@ -22,11 +22,11 @@ pub fn open_game(address: Str = "/", saved: Str? = none) -> BrowserTab {
 }
 
 // Opens the game for someone who has skated these runs on hotel 11's first mornings.
-pub fn open_with_runs(runs: [Run]) -> BrowserTab {
+pub fn open_with_runs(runs: [Run], frame_rate: Int = 10) -> BrowserTab {
   season = Season(11)
   var book = Logbook {}
   for day, run in runs { book.offer(season.morning(day), run) }
-  open_game(saved: json.encode(book))
+  open_game(saved: json.encode(book), frame_rate: frame_rate)
 }
 
 // The same, for runs that took these numbers of ticks.
@@ -51,26 +51,44 @@ pub fn color_of(tab: BrowserTab, place: Vector) -> TestColor {
   tab.color_at(css("canvas"), pixel.x, pixel.y)
 }
 
-// Skates a whole round by the keyboard. It steers by its own copy of the run, which it returns.
-pub fn skate_round(tab: BrowserTab, morning: Morning) -> Run {
-  pilot = Pilot(morning)
-  var lap = Attempt(morning), held = List<Text>()
-  while not lap.run.is_over() {
-    wanted = pilot.steer(lap, morning.round.obstacles)
-    exact = Vector.at_angle(((wanted.aim else 0.0) * 4.0 / pi).round() * pi / 4.0)
-    way = Vector(exact.x.round() + 0.0, exact.y.round() + 0.0)
-    keys = keys_for(way, wanted.is_braking)
-    for key in held.filter(it => not keys.has(it)) { tab.key_up(key) }
-    for key in keys.filter(it => not held.has(it)) { tab.key_down(key) }
-    held = keys
-    wait(100ms)
-    for _ in 0..5 {
-      lap.advance(Controls { ..wanted, aim: way.angle() }, morning)
-    }
+// Someone at a tab's keyboard, who steers by their own copy of the run.
+pub data Player { morning: Morning, pilot: Pilot, lap: Attempt, held: List<Text> = [] }
+
+pub fn Player.new(morning: Morning) -> Player {
+  Player { morning, pilot: Pilot(morning), lap: Attempt(morning) }
+}
+
+// Holds the keys for the next tenth of a second, and moves the copy on by that much.
+pub fn Player.steer(edit self, tab: BrowserTab) {
+  wanted = @pilot.steer(@lap, @morning.round.obstacles)
+  exact = Vector.at_angle(((wanted.aim else 0.0) * 4.0 / pi).round() * pi / 4.0)
+  way = Vector(exact.x.round() + 0.0, exact.y.round() + 0.0)
+  @hold(tab, keys_for(way, wanted.is_braking))
+  for _ in 0..5 { @lap.advance(Controls { ..wanted, aim: way.angle() }, @morning) }
+}
+
+fn Player.hold(edit self, tab: BrowserTab, keys: [Text]) {
+  for key in @held.filter(it => not keys.has(it)) { tab.key_up(key) }
+  for key in keys.filter(it => not @held.has(it)) { tab.key_down(key) }
+  @held = keys
+}
+
+// Skates a whole round by the keyboard, and returns the player's copy of the run. The first keys
+// are held for an extra `head_start`, which has to be less than a tick.
+pub fn skate_round(tab: BrowserTab, morning: Morning, head_start: Duration = 0ms) -> Run {
+  var player = Player(morning)
+  while not player.lap.run.is_over() {
+    is_first = player.lap.run.trail.is_empty()
+    player.steer(tab)
+    wait(if is_first { 100ms + head_start } else { 100ms })
   }
 
-  for key in held { tab.key_up(key) }
-  lap.run
+  player.hold(tab, [])
+  player.lap.run
+}
+
+pub fn saved_logbook(tab: BrowserTab) -> Logbook {
+  json.decode<Logbook>(tab.stored(:local, "logbook") else "")
 }
 
 fn keys_for(way: Vector, is_braking: Bool) -> List<Text> {
