@@ -36,3 +36,10 @@ test "the thaw changes the best order of the rooms" {
   season = Season(each(1..=12))
   expect Set.of(List.filled_by(morning_count, day => room_order(season.morning(day)))).size > 1
 }
+
+// Stars are worked out afresh for saved runs, so a change to these times has to be deliberate.
+test "the head waiter sets the times that he always has" {
+  season = Season(11)
+  times = List.filled_by(morning_count, day => skate_round(season.morning(day)).time() else 0)
+  expect times == [1750, 1546, 1457, 1230, 1283, 1126, 972, 940]
+}
