@@ -64,7 +64,9 @@ pub fn Player.steer(edit self, tab: BrowserTab) {
   exact = Vector.at_angle(((wanted.aim else 0.0) * 4.0 / pi).round() * pi / 4.0)
   way = Vector(exact.x.round() + 0.0, exact.y.round() + 0.0)
   @hold(tab, keys_for(way, wanted.is_braking))
-  for _ in 0..5 { @lap.advance(Controls { ..wanted, aim: way.angle() }, @morning) }
+  for _ in 0..5 {
+    @lap.advance(Controls { ..wanted, aim: way.angle() }, @morning)
+  }
 }
 
 fn Player.hold(edit self, tab: BrowserTab, keys: [Text]) {

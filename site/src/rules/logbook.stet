@@ -10,10 +10,6 @@ pub Logbook is Json
 
 fn entry_name(shift: Shift) -> Text { "{shift.seed}/{shift.day}" }
 
-proof fn names_differ(one: Shift, other: Shift) {
-  claim one == other or entry_name(one) != entry_name(other)
-}
-
 pub fn Logbook.best(self, morning: Morning) -> Run? {
   // Whatever was saved, a record calls at every room on this morning's round.
   claim if result is some(record) {
@@ -64,10 +60,10 @@ pub fn Logbook.offer(edit self, morning: Morning, run: Run) {
   ticks = run.time() else return
   if @best(morning) is some(record) and record.trail.size <= ticks { return }
   @trails[entry_name(morning.shift)] = pack(run.trail)
+
+  // No two mornings share an entry.
   prove every other: Shift {
     other == morning.shift or entry_name(other) != entry_name(morning.shift)
-  } by {
-    names_differ(other, morning.shift)
   }
 }
 

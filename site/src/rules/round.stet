@@ -96,9 +96,10 @@ pub proof fn melting_keeps_stops(earlier: Round, later: Round, guests: [Guest]) 
       later.kitchen,
       stop.guest.room.spot(),
     )
+
+    // The guest is one of the hotel's, so the later round lists them too.
     prove identical(earlier.stops.map(it => it.guest)[i], stop.guest)
     prove any guest in guests { identical(guest, stop.guest) }
-    prove is_reachable(later.obstacles, later.kitchen, stop.guest.room.spot())
     prove any guest in later.stops.map(it => it.guest) { identical(guest, stop.guest) }
   }
 }
