@@ -27,7 +27,13 @@ pub table Dish | label: Str {
 pub data Room { number: Int, floor: Shape, door: Shape, bed: Shape, hearth: Vector }
 
 // The middle of the room, where a delivery is made.
-pub fn Room.spot(self) -> Cell { Cell.nearest(@floor.center) }
+pub fn Room.spot(self) -> Cell {
+  spec middle = @floor.center
+  claim if 0.0 <= middle.x <= F64(field.columns - 1) { (F64(result.x) - middle.x).abs() <= 0.51 }
+  claim if 0.0 <= middle.y <= F64(field.rows - 1) { (F64(result.y) - middle.y).abs() <= 0.51 }
+
+  Cell.nearest(@floor.center)
+}
 
 pub data Guest { room: Room, dish: Dish }
 

@@ -70,7 +70,12 @@ pub fn Round.new(take obstacles: Field, kitchen: Cell, guests: [Guest], terrain:
   Round { obstacles, kitchen, stops, frozen_in }
 }
 
-pub fn Round.spots(self) -> List<Cell> { @stops.map(stop => stop.guest.room.spot()) }
+pub fn Round.spots(self) -> List<Cell> {
+  claim result.size == @stops.size
+  claim every i, stop in @stops { result[i] == stop.guest.room.spot() }
+
+  @stops.map(stop => stop.guest.room.spot())
+}
 
 // Each guest on the earlier round is on this one too, and the old route to them is still wide.
 pub spec fn Round.carries_on_from(self, earlier: Round) -> Bool {

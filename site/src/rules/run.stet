@@ -92,7 +92,11 @@ pub fn Run.time(self) -> Int? {
 
 pub fn Run.is_all_served(self) -> Bool { @served_at.all(ticks => ticks is not none) }
 
-pub fn Run.is_over(self) -> Bool { @time() is not none or @trail.size >= most_ticks }
+pub fn Run.is_over(self) -> Bool {
+  claim result == (completes(@trail, @spots, @kitchen) or @trail.size == 180 * 50)
+
+  @time() is not none or @trail.size >= most_ticks
+}
 
 pub fn Run.advance(edit self, mark: Mark) {
   claim @shift == old @shift and @kitchen == old @kitchen and @spots == old @spots

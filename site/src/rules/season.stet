@@ -40,7 +40,7 @@ pub fn Season.morning(self, day: Day) -> Morning uses nothing {
   claim result.round.kitchen == @building.kitchen.spot() and result.round.is_for(@building.guests)
   claim result.puddles == @stages[day].puddles and result.terrain.is_of(result.round.obstacles)
 
-  // The round is checked against all of this morning's ice, every bed and stove, and nothing else.
+  // The round is checked against all of this morning's ice, and every bed and stove.
   claim is_within(@stages[day].ice, result.round.obstacles)
   claim @building.is_furnished_in(result.round.obstacles)
   claim result.round.obstacles == @stages[day].ice.union(@furniture)
