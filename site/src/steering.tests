@@ -1,5 +1,5 @@
 import test_tabs { css, wait }
-import ./playing { clock, color_of, headline, open_game, pixel_of }
+import ./playing { clock, color_of, headline, open_after, open_game, pixel_of }
 import ./rules/season { Season }
 
 with test_tabs
@@ -38,4 +38,19 @@ test "pointing backward brakes, until the waiter is slow enough to turn" {
   expect is_doubling_back(fast, Vector(-1.0, 1.0))
   expect not is_doubling_back(fast, Vector(1.0, 1.0))
   expect not is_doubling_back(Skater { ..fast, velocity: Vector(3.0, 0.0) }, Vector(-1.0, 0.0))
+}
+
+test "braking out of a pause doesn't press the morning's button again" {
+  tab = open_after([1563])
+  tab.click("Mar 13 31.26")
+  tab.key_down("up")
+  wait(1s)
+  tab.key_up("up")
+  tab.press("p")
+  tab.key_down("space")
+  tab.key_down("left")
+  wait(500ms)
+  tab.key_up("space")
+  wait(500ms)
+  expect clock(tab) == "2.00"
 }
