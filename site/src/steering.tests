@@ -1,6 +1,8 @@
-import test_tabs { css, wait }
+import math { pi }
+import test_tabs { BrowserTab, TestColor, css, role, wait }
 import ./playing { clock, color_of, headline, open_after, open_game, pixel_of }
-import ./rules/season { Season }
+import ./rules/attempt { Attempt }
+import ./rules/season { Morning, Season }
 
 with test_tabs
 
@@ -53,4 +55,71 @@ test "braking out of a pause doesn't press the morning's button again" {
   tab.key_up("space")
   wait(500ms)
   expect clock(tab) == "2.00"
+}
+
+const waiters_hair = TestColor { r: 58, g: 36, b: 24, a: 255 }
+
+// Skates for half a second in the tab, and in a copy of its run.
+fn skate_along(edit lap: Attempt, morning: Morning, controls: Controls) {
+  wait(500ms)
+  for _ in 0..25 { lap.advance(controls, morning) }
+}
+
+test "Space that's held as a run starts or carries on only brakes, whichever control has the focus" {
+  set_time_limit(5m)
+  is_paused = each(false, true)
+  control = each(
+    "Hotel No. 11",
+    "Sound",
+    "Mar 13 31.26",
+    "Mar 14 –",
+    if is_paused { "Start over" } else { "Next morning" },
+    role(:switch),
+  )
+
+  (tab, morning) = (open_after([1563]), Season(11).morning(0))
+  var lap = Attempt(morning)
+  tab.click("Mar 13 31.26")
+  if is_paused {
+    tab.key_down("up")
+    skate_along(edit lap, morning, Controls { aim: -pi / 2.0 })
+    tab.key_up("up")
+    tab.press("p")
+  }
+
+  tab.focus(control)
+  tab.key_down("space")
+  tab.key_down("down")
+  skate_along(edit lap, morning, Controls { aim: pi / 2.0, is_braking: true })
+  expect color_of(tab, lap.skater.position) == waiters_hair
+  tab.key_up("space")
+  skate_along(edit lap, morning, Controls { aim: pi / 2.0 })
+  expect clock(tab) == if is_paused { "1.50" } else { "1.00" }
+  expect tab.attribute("Sound", "aria-pressed") == "true" and not tab.is_checked(role(:switch))
+}
+
+test "once a run has begun, no stray key presses the button that led to it, or scrolls the page" {
+  (is_paused, key) = (each(false, true), each("space", "enter"))
+  tab = open_after([1563])
+  tab.resize(600, 500)
+  tab.click("Mar 13 31.26")
+  tab.key_down("up")
+  wait(1s)
+  if is_paused { tab.press("p") }
+  stage = tab.bounding_box(css("canvas"))
+  tab.press(key)
+  wait(500ms)
+  expect clock(tab) == if is_paused { "1.00" } else { "1.50" }
+  expect tab.bounding_box(css("canvas")) == stage
+}
+
+test "between runs, Space still presses the button that has the focus" {
+  tab = open_after([1563])
+  tab.press_in("Mar 13 31.26", "space")
+  expect tab.texts(css("nav [aria-current] small")) == ["Mar 13"]
+  tab.key_down("up")
+  wait(500ms)
+  tab.press("p")
+  tab.press_in("Start over", "space")
+  expect clock(tab) == "0.00"
 }
