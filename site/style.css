@@ -22,6 +22,7 @@ h2 { font-family: var(--font-heading) }
     "stage aside" minmax(0, 1fr)
     "caption aside" auto / minmax(0, 1fr) var(--aside-width, 18.5rem);
   height: 100dvh;
+  outline: none;
 }
 
 .game.closed { --aside-width: 25rem }

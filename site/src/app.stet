@@ -37,8 +37,17 @@ task pause_when_away {
   }
 }
 
+// A button that kept the focus could be pressed by the brake, and most of them end the run.
+task take_focus_for_run {
+  run while game.phase == :skating
+
+  Window.focus("game")
+}
+
 view Page() {
   <main
+    id="game"
+    tabindex="-1"
     class="game dark"
     class.closed={game.phase == :closed}
     on.keydown={press(event)}

@@ -24,6 +24,10 @@ pub const stick_length = 36.0
 const stick_slack = 8.0
 
 var held_keys = Set<Text>()
+
+// Whether the browser has to ignore this press of Space. It brakes either way.
+var is_space_taken = false
+
 pub var grip: Grip? = none
 
 pub fn press(key: KeyEvent, is_skating: Bool) {
@@ -31,17 +35,21 @@ pub fn press(key: KeyEvent, is_skating: Bool) {
   if key.ctrl or key.alt or key.meta { return }
 
   // Between runs, a fresh press of Space is left for whichever button has the focus.
-  if move == :brake and not is_skating and not is_held(:brake) { return }
-  key.prevent_default()
+  if move == :brake and (is_skating or key.target_is_self) { @is_space_taken = true }
+  if move != :brake or @is_space_taken { key.prevent_default() }
 
   // A key that's still down from the last run mustn't start the next one.
   if move == :brake or not key.repeat { @held_keys.add(key.code) }
 }
 
 pub fn release(key: KeyEvent) {
-  // Some browsers click the focused button as Space comes up.
-  if @held_keys.has(key.code) { key.prevent_default() }
   @held_keys.swap_remove(key.code)
+
+  // Some browsers click the focused button as Space comes up.
+  if move_for(key.code) == :brake and @is_space_taken {
+    key.prevent_default()
+    @is_space_taken = false
+  }
 }
 
 pub fn grab(event: PointerEvent) {
@@ -68,6 +76,7 @@ pub fn lift(event: PointerEvent) {
 
 pub fn let_go() {
   @held_keys = Set<Text>()
+  @is_space_taken = false
   @grip = none
 }
 

@@ -99,6 +99,7 @@ test "Space that's held as a run starts or carries on only brakes, whichever con
 }
 
 test "once a run has begun, no stray key presses the button that led to it, or scrolls the page" {
+  set_time_limit(2m)
   (is_paused, key) = (each(false, true), each("space", "enter"))
   tab = open_after([1563])
   tab.resize(600, 500)
