@@ -1,28 +1,21 @@
-import widgets/shortcuts { Command }
+import widgets/shortcuts
 import ./calendar { Calendar }
 import ./caption { Caption }
 import ./closing { Results }
 import ./game
 import ./hotels { HotelChooser }
+import ./keys { commands, shortcut_for }
 import ./rink { Rink }
 import ./rivals
 import ./sounds { SoundButton }
 import ./steering
 import ./ticket { Stopwatch, Ticket }
 
-type Shortcut = start_over | pause | hint
-
-const commands = [
-  Command { id: Shortcut.start_over, label: "Start over", keys: "r" },
-  Command { id: Shortcut.pause, label: "Pause", keys: "p" },
-  Command { id: Shortcut.hint, label: "Head waiter’s line", keys: "h" },
-]
-
 var listener = shortcuts.Listener()
 
 fn press(key: KeyEvent) {
   if game.phase == :closed { return }
-  match @listener.press(key, commands) {
+  match shortcut_for(key, edit @listener) {
     some(:start_over) => game.start_over()
     some(:pause) => game.pause()
     some(:hint) => rivals.toggle_hint()

@@ -1,0 +1,14 @@
+// The keys that do something other than steer.
+import widgets/shortcuts { Command, Listener }
+
+pub type Shortcut = start_over | pause | hint
+
+pub const commands = [
+  Command { id: Shortcut.start_over, label: "Start over", keys: "r" },
+  Command { id: Shortcut.pause, label: "Pause", keys: "p" },
+  Command { id: Shortcut.hint, label: "Head waiter’s line", keys: "h" },
+]
+
+pub fn shortcut_for(key: KeyEvent, edit listener: Listener) -> Shortcut? {
+  listener.press(key, commands)
+}
