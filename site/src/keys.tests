@@ -7,3 +7,13 @@ fn shortcut_at(place: Str, typed: Str) -> Shortcut? {
 test "skating south on a Colemak keyboard doesn't start the run over" {
   expect shortcut_at("KeyS", "r") is none
 }
+
+test "no layout turns a steering key into a shortcut" {
+  place = each("KeyW", "KeyA", "KeyS", "KeyD")
+  for letter in u8('!')..=u8('~') { expect shortcut_at(place, "{Char(letter)}") is none }
+}
+
+test "a shortcut follows its letter to any other place" {
+  place = each("KeyR", "KeyP", "KeyH", "KeyO", "KeyJ")
+  for command in commands { expect shortcut_at(place, command.keys) == command.id }
+}
