@@ -1,5 +1,6 @@
 // The keys that do something other than steer.
 import widgets/shortcuts { Command, Listener }
+import ./steering
 
 pub type Shortcut = start_over | pause | hint
 
@@ -10,5 +11,7 @@ pub const commands = [
 ]
 
 pub fn shortcut_for(key: KeyEvent, edit listener: Listener) -> Shortcut? {
+  // Some layouts have a shortcut's letter in one of WASD's places.
+  if steering.uses_key(key) { return none }
   listener.press(key, commands)
 }

@@ -15,6 +15,8 @@ table move_for(code: Str) -> Move? {
   else                   => none
 }
 
+pub fn uses_key(key: KeyEvent) -> Bool { move_for(key.code) is not none }
+
 // A mouse leads the waiter to where it is. A finger would hide that place, so it works a joystick
 // instead, whose anchor starts where the finger came down.
 pub data Grip { id: Int, pixel: Vector, anchor: Vector? }
