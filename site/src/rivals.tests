@@ -42,3 +42,10 @@ test "the hint draws the head waiter's line, until it's turned off" {
   wait(100ms)
   expect places.map(place => color_of(tab, place)) == bare
 }
+
+test "holding H leaves the hint on" {
+  tab = open_game()
+  tab.key_down("h")
+  tab.key_repeat("h")
+  expect tab.is_checked("Show the head waiter’s line")
+}
