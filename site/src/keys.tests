@@ -17,3 +17,11 @@ test "a shortcut follows its letter to any other place" {
   place = each("KeyR", "KeyP", "KeyH", "KeyO", "KeyJ")
   for command in commands { expect shortcut_at(place, command.keys) == command.id }
 }
+
+test "a shortcut acts once, however long its key is held" {
+  for command in commands {
+    var listener = Listener()
+    presses = [false, true, true].map(repeat => KeyEvent { key: command.keys, repeat })
+    expect presses.filter_map(key => shortcut_for(key, edit listener)) == [command.id]
+  }
+}
