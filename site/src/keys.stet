@@ -13,5 +13,6 @@ pub const commands = [
 pub fn shortcut_for(key: KeyEvent, edit listener: Listener) -> Shortcut? {
   // Some layouts have a shortcut's letter in one of WASD's places.
   if steering.uses_key(key) { return none }
-  listener.press(key, commands)
+  shortcut = listener.press(key, commands)
+  if key.repeat { none } else { shortcut }
 }
