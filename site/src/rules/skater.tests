@@ -72,3 +72,38 @@ test "wild skating never ends up in a wall or over the curb" (
     }
   }
 }
+
+// A slow, plain search of the whole edge that the page draws.
+fn distance_to_edge(loops: [List<Vector>], point: Vector) -> F64 {
+  var least = 1000.0
+  for points in loops {
+    for i, from in points {
+      along = points[(i + 1) % points.size] - from
+      share = ((point - from).dot(along) / max(along.dot(along), 1e-12)).clamp(0.0, 1.0)
+      least = min(least, point.distance_to(from + along * share))
+    }
+  }
+
+  least
+}
+
+// A step that starts and ends a radius from every edge is too short to have crossed one.
+test "a charge at top speed never touches or skips a wall that the page draws" (
+  seed: hotel.Seed,
+  day: Day,
+  angle: u8,
+) {
+  set_time_limit(120s)
+  today = Season(seed).morning(day)
+  (loops, heading) = (outline.loops(today.round.obstacles), F64(angle))
+  for spot in today.round.spots() {
+    velocity = Vector.at_angle(heading) * top_speed
+    var skater = Skater { position: spot.center(), heading, velocity }
+    for _ in 0..40 {
+      start = skater.position
+      skater.skate(Controls { aim: heading }, today.round.obstacles, today.puddles)
+      expect distance_to_edge(loops, skater.position) > 1.499
+      expect start.distance_to(skater.position) < 1.5
+    }
+  }
+}
