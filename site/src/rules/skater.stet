@@ -37,10 +37,14 @@ pub data Skater {
 
 pub fn Skater.speed(self) -> F64 { @velocity.length() }
 
+// The numbers are written out, so that a slip in the radius or the rink's shape can't move them.
+// The curb runs from 6 to 166 across, and from 6 to 110 down.
 spec fn has_room_at(obstacles: Field, position: Vector) -> Bool {
   is_on_grid(position)
-    and rink.depth_at(position.x, position.y) >= radius
-    and outline.nearest(obstacles, position, radius) is none
+    and rink.depth_at(position.x, position.y) >= 1.5
+    and 7.49 <= position.x <= 164.51
+    and 7.49 <= position.y <= 108.51
+    and outline.nearest(obstacles, position, 1.5) is none
 }
 
 // Moves on by one tick.
