@@ -92,6 +92,27 @@ pub fn Field.toward(self, other: Field, share: F64) -> Field {
   Field { depths }
 }
 
+pub proof fn shrinks_steadily(from: Field, to: Field, earlier: F64, later: F64) {
+  require every i in 0..cell_count { to.depths[i] <= from.depths[i] }
+  require 0.0 <= earlier <= later <= 1.0
+  claim every i in 0..cell_count {
+    from.toward(to, later).depths[i] <= from.toward(to, earlier).depths[i]
+  }
+
+  fewer = (earlier * 256.0).to_int_clamped(0, 256)
+  more = (later * 256.0).to_int_clamped(0, 256)
+  prove fewer <= more
+  prove every i in 0..cell_count {
+    from.toward(to, later).depths[i] <= from.toward(to, earlier).depths[i]
+  } by {
+    change = to.depths[i] - from.depths[i]
+    prove change * more <= change * fewer
+    prove change * more / 256 <= change * fewer / 256
+    prove from.toward(to, later).depths[i] == from.depths[i] + change * more / 256
+    prove from.toward(to, earlier).depths[i] == from.depths[i] + change * fewer / 256
+  }
+}
+
 // The part of the region that's at least this deep inside it.
 pub fn Field.core(self, margin: u16) -> Field {
   Field { depths: List<Depth>.filled_by(cell_count, i => max(@depths[i] - Int(margin), -deepest)) }

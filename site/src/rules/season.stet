@@ -86,6 +86,28 @@ pub fn Season.stage_at(self, days: F64) -> Stage {
   }
 }
 
+// The night and the time lapse never show ice growing back, however their pictures are spaced.
+pub proof fn Season.melts_steadily(self, earlier: F64, later: F64) {
+  require 0.0 <= earlier <= later <= F64(thaw.last_day)
+  claim if @stage_at(earlier) returns before and @stage_at(later) returns after {
+    is_within(after.ice, before.ice)
+  }
+
+  first = earlier.to_int_clamped(0, thaw.last_day - 1)
+  last = later.to_int_clamped(0, thaw.last_day - 1)
+  prove first <= last
+  if first == last {
+    field.shrinks_steadily(
+      @stages[first].ice,
+      @stages[first + 1].ice,
+      earlier - F64(first),
+      later - F64(first),
+    )
+  } else {
+    prove is_within(@stages[last].ice, @stages[first + 1].ice)
+  }
+}
+
 // How much of the first morning's ice is still standing, to the nearest percent.
 pub fn Season.percent_left(self, day: Day) -> Int {
   (left, whole) = (@stages[day].ice.area(), @stages[0].ice.area())
