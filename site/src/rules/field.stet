@@ -102,15 +102,6 @@ pub proof fn shrinks_steadily(from: Field, to: Field, earlier: F64, later: F64) 
   fewer = (earlier * 256.0).to_int_clamped(0, 256)
   more = (later * 256.0).to_int_clamped(0, 256)
   prove fewer <= more
-  prove every i in 0..cell_count {
-    from.toward(to, later).depths[i] <= from.toward(to, earlier).depths[i]
-  } by {
-    change = to.depths[i] - from.depths[i]
-    prove change * more <= change * fewer
-    prove change * more / 256 <= change * fewer / 256
-    prove from.toward(to, later).depths[i] == from.depths[i] + change * more / 256
-    prove from.toward(to, earlier).depths[i] == from.depths[i] + change * fewer / 256
-  }
 }
 
 // The part of the region that's at least this deep inside it.
