@@ -1,6 +1,6 @@
 import math { pi }
-import test_tabs { BrowserTab, TestColor, css, role, wait }
-import ./playing { clock, color_of, headline, open_after, open_game, pixel_of }
+import test_tabs { BrowserTab, TestColor, becomes_true, css, role, wait }
+import ./playing { Player, clock, color_of, headline, open_after, open_game, pixel_of }
 import ./rules/attempt { Attempt }
 import ./rules/season { Morning, Season }
 
@@ -123,4 +123,23 @@ test "between runs, Space still presses the button that has the focus" {
   tab.press("p")
   tab.press_in("Start over", "space")
   expect clock(tab) == "0.00"
+}
+
+test "a brake that's held over the finish doesn't press Next morning" {
+  set_time_limit(5m)
+  tab = open_after(List.filled(6, 100))
+  tab.resize(320, 300)
+  var player = Player(Season(11).morning(6))
+  while not player.lap.run.is_over() {
+    player.steer(tab)
+    if player.lap.run.is_over() { tab.key_down("space") }
+    wait(100ms)
+  }
+
+  expect becomes_true(1s, () => tab.is_focused("Next morning"))
+  tab.key_repeat("space")
+  tab.key_up("space")
+  expect headline(tab).starts_with("Served in")
+  tab.press("space")
+  expect headline(tab) == "Drip, drip, drip…"
 }
