@@ -1,5 +1,6 @@
-import test_tabs { css, wait }
+import test_tabs { BrowserTab, css, wait }
 import ./playing { clock, headline, open_after, open_game }
+import ./rules/liveliness { is_lively }
 import ./rules/season { Season }
 
 with test_tabs
@@ -40,4 +41,18 @@ test "choosing pauses a run, refuses a bad number, and can be canceled" {
   wait(500ms)
   tab.click("Cancel")
   expect clock(tab) == "0.50" and headline(tab) == "Paused"
+}
+
+fn surprise(tab: BrowserTab) -> Seed {
+  tab.click(css(".tools button", showing: "Hotel No."))
+  tab.click("Surprise me")
+  number = tab.address().cut('=').1?.to_int()
+  Seed.of(number else 0) else panic("the address names no hotel")
+}
+
+test "Surprise me deals lively hotels" {
+  set_time_limit(5m)
+  tab = open_game()
+  tab.resize(320, 300)
+  for _ in 0..8 { expect is_lively(surprise(tab)) }
 }
