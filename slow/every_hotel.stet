@@ -5,7 +5,9 @@
 import parallel
 import /site/src/rules/head_waiter
 import /site/src/rules/hotel { Seed }
+import /site/src/rules/liveliness { is_lively }
 import /site/src/rules/season { Season }
+import /site/src/rules/surprise { is_charted_as_lively }
 import /site/src/rules/thaw { last_day, morning_count }
 
 const hotel_count = 9999
@@ -23,6 +25,10 @@ fn faults_of(seed: Seed) -> List<Text> {
     if (day == 0 and frozen != 1) or (day == last_day and frozen != 0) {
       faults.push("{place}: {frozen.with_noun("guest is", "guests are")} frozen in")
     }
+  }
+
+  if is_charted_as_lively(seed) != is_lively(seed) {
+    faults.push("Hotel {seed}: the chart of lively hotels is wrong")
   }
 
   faults

@@ -4,6 +4,7 @@ import widgets/dialog
 import ./career
 import ./game
 import ./rules/hotel { Seed }
+import ./rules/surprise
 
 pub view HotelChooser() {
   var is_open = false
@@ -28,6 +29,11 @@ view HotelDialog(on.close) {
     on.close()
   }
 
+  fn deal() {
+    choices = surprise.choices(career.season.building.seed)
+    move_to(choices[Random.below(choices.size)])
+  }
+
   <dialog.Dialog aria-label="Work at another hotel" on.close={on.close()}>
     <h2>"Work at another hotel"</h2>
     <p>
@@ -38,7 +44,7 @@ view HotelDialog(on.close) {
       <label>"Hotel number" <input inputmode="numeric" value={edit @number}/></label>
       <footer>
         <button type="button" class="ghost" on.click={on.close()}>"Cancel"</button>
-        <button type="button" on.click={move_to(1 + Random.below(9999))}>"Surprise me"</button>
+        <button type="button" on.click={deal()}>"Surprise me"</button>
         <button class="primary" disabled={@number is none}>"Go there"</button>
       </footer>
     </form>

@@ -23,7 +23,7 @@ test "each hotel has its own round, address and times" {
 }
 
 test "a link opens its hotel, and a bad link opens the usual one" {
-  (query, number) = each(("42", 42), ("0", 11), ("igloo", 11))
+  (query, number) = each(("42", 42), ("8", 8), ("0", 11), ("igloo", 11))
   expect open_game(address: "/?hotel={query}").is_visible("Hotel No. {number}")
 }
 
@@ -55,4 +55,12 @@ test "Surprise me deals lively hotels" {
   tab = open_game()
   tab.resize(320, 300)
   for _ in 0..8 { expect is_lively(surprise(tab)) }
+}
+
+test "a typed number opens a hotel that isn't lively" {
+  tab = open_game()
+  tab.click("Hotel No. 11")
+  tab.type("Hotel number", "8")
+  tab.click("Go there")
+  expect tab.is_visible("Hotel No. 8") and tab.texts(css(".targets div")) == ["Head waiter 28.42"]
 }

@@ -1,0 +1,100 @@
+.#.##.##..####.#.#.#.###..#####..########.....###..#.###.#..###.##..###.###.##..#.##.###.#####...#.#
+.#.##.#.###...#.###.##.####.......#####.###.#.##...####.##.#..###...#..###.###.##.#......####...####
+##..##...#..#..###.######.#.######.#..#.#####.####..###.#######.#.##..##..##.##########.##.#####.##.
+########.#.####..######...##.....#####.#.#.#.#..#.####....######...####..##.#..#.#.#....#...##.#####
+.#..####.##...#.#....#.#..##..#...#..##..#..####..####.##..#.###..#.######....#....#..#####..###.###
+###..#...###.######...###.#..#...#.#.##..##.#.#.###.##.#.....###..#..#..#.####..#..######...####...#
+#.####.##.#.#.#.#.##.....###.#..###.#...###..#..##.######..########.##..###....##.#.##.#####..##....
+##..###.....###.######.##.#.##.#.##...#.###.##..#######.#..#####.######.#.##.#..###.#....##.....###.
+######..#.##.#.####..###.#..#####..#.#.#.#####.##.###..#######..#.##.#.#.###..###..##...##.#.####..#
+..###..#####.#.######.#..#...#.##.#..#..#######.#.#....#.##...#...#.######.###..#..###..#.##.##.###.
+#..#..#..#..#.#..##..#..####...#....#..###...#.###.###.#######..####.##.#..###.##....##..###.#####.#
+......##..#####..#...#.###.#.##.#......###...###.#....####.#.#######...#.#.#####.#.####...####.##..#
+###..##.#.#.#.#..#..#.#.######.###....####..####.###.###############.#..###...#####.##.#..#.###.####
+..##..##.#.##.###.#.#.#...#.##.####.##.....###.#...##..#...#.####.##.#####.#...#..######.##.##...##.
+##...####...##...#########..##...##.#######.########.#..##.#.##.#...#.###..#..####..#.####.##.#.##.#
+.....##..####....#.#....###.##.#.#....###.###..########..##..######..####.#.######....####...##.#...
+.#######..#.#.####.######..#..########.#.##.#.#..##....####.#....#...###....#####.###.#.##..####....
+##.########..#######.##########..##...##.##.###.#####.#######.###.#.##..#.##.####.####..#.#.##......
+###.#.##.##...#####.###..###..#..#.#...######...#..#.##....#.###.#.#...#.##..####.######.###.##.....
+.######.#.##.######..######..###.#######..###..##...#.#.#####...#####....###.#.#.##.#####.##...#...#
+#..####..##.####.#...##...##.....#####.##.#..###.#######..##.##..#..#..#..##...##.##..##..#.##...#.#
+#..###.....###.####..##.#.##.###.#.##.###.###..#.#.#.###.##.####..###..####...#..#.###......##.#...#
+#..####..###..#########..##..####.#########.######.#....##...####..###.#.###.##.#.###.#.....#.#.###.
+...##.#..##.##..###########..##.#.##...#..##...#..##.#######.#..#...####..#.#..#.##....#########..##
+#...#.#.#.#..##.##.###.##.#.#.##..###.#.....#.##..#...##.#.####.##.#...#.###.#.##.#.####.###.#######
+.#...#...###..#..##.#.#..#.#.###.##..#.##.######.#.######...######.##....#####.##.###.#...####.#..#.
+##....#.###.#...#######.###...#..###.##########..##.#.#.####..######.#####.#.######..##.############
+.#..####.######.####.###.#.#####..#.##.#..#.#..##.###..#..##...#...##..#....#.#..##.##.#.#.####..##.
+.#.#.########.#.###.###..#..#########.###.....##.#...#..#.#..###..####....#..#.#.#.####....###.#..##
+..####.#..#..#####.########....#.###.#####.#####.##.#..#.#..#..#..#..##..##..##....##.####.#..##.#.#
+####.##..#####..#.####...###.###.#####.#.#.##.##...#######.#.##...#..##########.....######..#.....#.
+##..###..####.#.#.#.##..##.####.###...#..#.######.#....##...#.##.######.##.#.####..#..#.#.########.#
+###..###.#####.#..####.#.#.#.###.###..##.###..###.#.###..###.#..#.#..##.####.#.###.#.######....#.#..
+.#.#.##..###.#######...##.######...#..#######.##..#....##.####.#.##.#..#####..#.##....#.#....#......
+#....####.#.##.#.#####..####..#.###.#.##.##..#.##.#.######.###.####.#..#.#.###.######.#.###.#..#####
+#.###...##.......####..###.#####.##.##.#.#.#.#..#######.##.#.#.#..##.###.#####.##.###....#.##.#.##..
+#.#.##.###..####.#.#.#####...##.#...#######...#.#####.###.#####.#.#.#..##..#.#.#.##...##.#####..###.
+###.##.###..##.#.#..###..###..#....####..#.#########....##....#.###..###.##.#.##..###..#..##...#.##.
+#.###.####..###..###...####.#####..#..#..####....##.#####.##...#.....#..#######....####.#.#.#.##.###
+##.####..##.#.#####.####......#..#.#.#..##.###.#.#.###.#.#.#######..#.#.###..#..###..#...#.#.##.##.#
+#..###.#.#.#####.#..#.##########.##.###.##.....####.#.#.#..#...#.#.#..######.#.###.##.####.###.#..##
+#.#.#....###.#####..#.##.####.########.#..####.....###...##.....##.###.###.#######..####..#...####..
+....##.#.####.###..#.###..##############..#####.##.#...#.#.#...#..##..##.#.#######.####..###..#.###.
+####..#.#.#####.##..######...######..##.###.#.#.#.....#.##.#..#..#.##.####.##.##...#.#..######...#.#
+..####.##.#.####.#.#...#######..###.##.#.#..##...##.###..#...#.##.##.##.##.###.####..###.#.#####....
+#.#####.#.######...#..##.###.###...######.######.....##.####....###..#####...#....#.#...##.###.#..##
+.#...#.#..#####.#.##.####.#.#.#.###.#.##.####.#..##.####.#######.#.######.###.##########.#########..
+..#######.##....##.##..####.###.#.##...##..##.########..##.#..#.###.####.#.###..#.#.#########....###
+#.#..#.#...#..##.#..#.########.##..#.####.##...###.#...##..##..####.#.##.##.###.#.#..########..#.#.#
+#...###......########.#..####..#...###..#..#..###.#.####.#.###.##..#..##.##..##.########.#.###...##.
+#.##.#################.#.###..##..##.#.#..#..####.###.####...##.#.#.....###.###..#.....#..##.##.###.
+#..#.#.###..#.#.#.#.#..#.##..##.##.#.##...##..##.###.#.#.####..#..##..##############.####..#...#...#
+#.#.#.#.##.#.####.#..#.###.###.##..##.##.#.....##.#...####..#####.##..#..##...#...#.#.####...#..####
+####.....#.##.#.##..#####.#.##.....##..#.#...########..#.###..#####..#.#..#.##..#.########..#..#.#..
+#.##.#...#..###.#....###.#.###.##.#.#.#####...#.#...##...#..#.#.#######.#.#.#..####...#...##.######.
+###.##.#..#####...#####.#.#..###.#.####.#.####.#.###.#.#####.#.######.#####.#.###...#.####.##..#####
+.#..####.##.###.##.#######.#.#...###...####.####.#.#..####...###...###.##...####...###....###...###.
+.#.#.######.....#.#####..#..##.##..#####.###.##..#.#...##....#####.##..####....#.#...#####.##.###.#.
+.#.#.###.###.##....#.#..#.#######.###.##..######..####.##.#.###...#.####.###..#.###.#..#.#.##..###.#
+####.....####.###.##.###.#######.#.######..#.#.##.##..#..#.#.#.#.#.#.####.#######..###.##....#.###..
+###...####.###.######..#.##..###.##...##.##.#####...#..#####.######.###.##..#.###.##.######...#.#..#
+#.###.###.#..#.##.##...#.##..#.#.####.#.###..#.####..#.#####...########.#..#...###.#.####.#######.##
+.#####..##.#.##...#.#..#...###.##.#.##..##..#..#.###...#.##.###..#..####.#..####.#####..###..#..#..#
+#####.###..#..#.####.###..#.#...##.#...#..#.#.##.###.########.#.#..##.#######..##.#.....##.#..#..###
+######..##......##.##.###...##.#.#.#######.##..###.####.##..#..##..#.#.#.#.##..###.#.#.###..####..##
+###.###.....#.##.#..##...##..#####.#..##..###....##.#....##.#..###.#.##.#..#.#.##..####...#.###.####
+##...##..#.....#.#.###.#.###.###.#.###..###...#..##.#.#..###..##..##.####.#.########..##....#.#..###
+##.#.##.#.#.##....##.##.#####..#.#.###...##.##.#####...##.####..###.###.##.######..#####.#..######.#
+###.#.##.##.##.###.#########.#..##.#.#.#.###.####.######..###.##.###.#.#...###..###.#.##########....
+##.#####.###..#####.#.######.##.#######..##...#######..###.#####.##..#...##..####.#.##...#########.#
+######..##...###..#.##.#.#.#####.####.#....###.###..##..###.#....#########.#.......########.##......
+####.#..######.#..#..##.#.#####.##...###..##.....#####.##...##.#####.##.########.##..###.#.##.#..##.
+#....##.#.##########.###.############..##.##..#####.#.######.#..###.####.##.###....##.##...##.#..#.#
+##.##.##..####.#.######.##.###.....########.####...###..#.#.##.####...#.#.###.#.#...#...#.##.#.###..
+###...##..##.##.##.##.#.#.#...#####.#..#.##.#..#.#####.##.##..#......##.#..#.#...#.#.###.###.#####..
+#.####.....####...#.###.###.#..#.##...###.#...#####..#.#####.#.######.#.#.#.#.#########...###.###..#
+####.#.##.#####..#..##.####..########..##.#..##.#.#..#.#.#.####..#.#..#...#.#...#.##....###..#..#.##
+#.#.#.#.###.##.###....##.#####.#..####..#..#..###..##.#######.###.##.##..#..#.######.#..###...##.#.#
+#####.###.######.#.###....####.####.###..#########....###.#.#....##.#..###.##..##...##.####.######..
+.#.#.###..##..#.##.####.#.###...##.#..#######.####..##.#####..####.#.#..##.#...#.#.#..####..##.#..##
+##..#.##.#########..#.####..#...#.#######.....#####.#....#.#.###.##.#.###...#.###..#.###..#.###.#.#.
+....###.######..#....#.#..#.###.####....####.###...#..###..#.#####.###.###.####..#.#######.##.#.#...
+.#..##.##.##..#.###.#####.#..###.####.#....##..##.########.#.#.##.#.#.#.##.##.####.####.###.#.#.####
+.##.##..#..###.#######.##.##.##.##..##..#.##.###.#.##.#.#.#..####....#...##....##.#..#.#..####.#....
+##.#.####...###.....#.##.#.#....###.###......##.#..#.#.####.##.#.#####.#..#..#.#####.##.######.##..#
+........###....#...###....#.######.##...##########..###..#.###.#####.####..#.##.##.#.####.####.#.##.
+.#######..######..####..##.###...#####.#..###......#.##.##.#.##.#..##.#.#.####..#..##....#..#####...
+..#....###.#.#.#..#.####..#..#######...##.....###.##.##.#.#####.######..##....#####.#.##.#.#..####.#
+..##.##..##.#.#..#.#####.#..#....##.##.##.####..#.#..#.#...#######..######..##########.#.#.#.##.##.#
+#.#.#.###.##.####...#..#...######.####....##.##.#.#.##.#.#...#.###.#.#.##.#######..###..##.###..####
+#.###.##.#####.#...####....#.#.#...##.##.##.###.####..######.#..#.#.#....####.###.####.#.#..###..##.
+.######.#..####.####.#.#....#......####.#..###.##.##...#####..####..#######..#..####.#.##.####..##.#
+##..#.####.#.#.##..##.#.#.#####.##.##..##..#.#...###..#..##.##....###.##..#..#####.#..######...#####
+.##...##.##.##.#.#.#.#..#####..###...#.#..#.#...#.#.#.######.##..##.#.##.##.##..########.#...#...#..
+.#####.#.#..#####..#....###.#.##..######.##.##.#..##...#.#..#.##...#.#.#..##.##.###..###.#..######.#
+####.###.#.##.#...###.#...#..#.###.#.###.#.##..#.#..##..####..####....##..##..######....##..###.#.#.
+##.##########.##..#.#.##.####.#.#.####.##..###...#####.#.###..###..######...#..#....##.#####.......#
+########.#..##..###...#...##.#######.###..#.#...####.###.#.#..#.###.##.#.#.#.#..####.#.#.##.###.##.#
+#...#####.#.###.##..#####.###.###.####.#.#.#..##.###..#..##...#.#.##.#..#####.#..#.#########.#####..
+.#..#.####.######.#.###.##....####.#.###.####..#....#..########..###.####.##.#.######.#...#.#..###.#
