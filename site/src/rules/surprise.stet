@@ -14,6 +14,9 @@ pub fn choices(on_show: Seed) -> List<Seed> {
   }
 
   var seeds = List<Seed>()
-  for seed in 1..=9999 { seeds.push(seed) }
+  for seed in 1..=9999 {
+    if is_charted_as_lively(seed) and seed != on_show { seeds.push(seed) }
+  }
+
   seeds
 }
