@@ -1,5 +1,5 @@
 import test_tabs { css, wait }
-import ./playing { color_of, open_after, open_game, open_with_runs }
+import ./playing { clock, color_of, open_after, open_game, open_with_runs, skate_round }
 import ./rules/season { Season }
 import ./wording { seconds }
 
@@ -48,4 +48,13 @@ test "holding H leaves the hint on" {
   tab.key_down("h")
   tab.key_repeat("h")
   expect tab.is_checked("Show the head waiter’s line")
+}
+
+test "on the morning that a guest thaws out, the finish says that the ghost had one room fewer" {
+  set_time_limit(5m)
+  tab = open_after([100, 100, 1457])
+  tab.resize(320, 300)
+  _ = skate_round(tab, Season(11).morning(3))
+  expect clock(tab) == "26.28"
+  expect tab.texts(css(".lead")) == ["2.86 s ahead of the ghost, who had one room fewer"]
 }
