@@ -3,7 +3,7 @@ import icons { Icon }
 import ./game
 import ./rivals
 import ./rules/rating
-import ./wording { gap, seconds }
+import ./wording { seconds, standing }
 import ./career
 
 pub view Stopwatch() {
@@ -12,7 +12,7 @@ pub view Stopwatch() {
   <div class="stopwatch">
     <p role="timer" aria-label="Your time">{seconds(game.lap.run.trail.size)}</p>
     <p class="lead" class.ahead={(@behind else 0) <= 0}>
-      if @behind is some(ticks) { {gap(ticks)} }
+      if standing(game.lap.run, rivals.ghost) is some(words) { {words} }
     </p>
     <dl class="targets">
       <Target label="Yesterday" ticks={rivals.yesterdays_run?.time()}/>

@@ -1,10 +1,15 @@
 // How the page writes its figures.
+import ./rules/rating
+import ./rules/run { Run }
 import ./rules/skater { ticks_per_second }
 import ./rules/thaw { Day }
 
 pub fn seconds(ticks: Int) -> Text { (F64(ticks) / F64(ticks_per_second)).to_fixed(2) }
 
-pub fn gap(ticks_behind: Int) -> Text {
+// How a run compares with the ghost's, at its finish or its latest delivery.
+pub fn standing(run: Run, ghost: Run) -> Text? { gap(try rating.ticks_behind(run, ghost)) }
+
+fn gap(ticks_behind: Int) -> Text {
   if ticks_behind == 0 { return "level with the ghost" }
   "{seconds(ticks_behind.abs())} s {if ticks_behind < 0 { "ahead of" } else { "behind" }} the ghost"
 }
