@@ -7,7 +7,11 @@ import ./rules/thaw { Day }
 pub fn seconds(ticks: Int) -> Text { (F64(ticks) / F64(ticks_per_second)).to_fixed(2) }
 
 // How a run compares with the ghost's, at its finish or its latest delivery.
-pub fn standing(run: Run, ghost: Run) -> Text? { gap(try rating.ticks_behind(run, ghost)) }
+pub fn standing(run: Run, ghost: Run) -> Text? {
+  words = gap(try rating.ticks_behind(run, ghost))
+  is_uneven_finish = run.time() is not none and ghost.spots.size < run.spots.size
+  if is_uneven_finish { "{words}, who had one room fewer" } else { words }
+}
 
 fn gap(ticks_behind: Int) -> Text {
   if ticks_behind == 0 { return "level with the ghost" }
