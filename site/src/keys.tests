@@ -25,3 +25,8 @@ test "a shortcut acts once, however long its key is held" {
     expect presses.filter_map(key => shortcut_for(key, edit listener)) == [command.id]
   }
 }
+
+test "the shortcuts work on a Russian keyboard" {
+  expect shortcut_at("KeyR", "к") == :start_over and shortcut_at("KeyP", "з") == :pause
+  expect shortcut_at("KeyH", "р") == :hint and shortcut_at("KeyS", "ы") is none
+}
