@@ -93,6 +93,14 @@ pub fn saved_logbook(tab: BrowserTab) -> Logbook {
   json.decode<Logbook>(tab.stored(:local, "logbook") else "")
 }
 
+// Erases hotel 11's runs of these mornings, as another tab might.
+pub fn erase_runs(tab: BrowserTab, days: [Int]) {
+  var book = saved_logbook(tab)
+  for day in days { _ = book.trails.swap_remove("11/{day}") }
+  tab.store(:local, "logbook", json.encode(book))
+  wait(100ms)
+}
+
 fn keys_for(way: Vector, is_braking: Bool) -> List<Text> {
   var keys = List<Text>()
   if way.x != 0.0 {
