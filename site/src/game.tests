@@ -1,5 +1,6 @@
 import test_tabs { BrowserTab, css, wait }
 import ./playing { clock, erase_runs, headline, open_after }
+import ./wording { date }
 
 with test_tabs
 
@@ -17,4 +18,30 @@ test "erasing the saved runs goes back to Mar 13, from the time lapse or from Ma
   tab.key_down("up")
   wait(500ms)
   expect clock(tab) == "0.50"
+}
+
+// Mar 15 needs the times of the two mornings before it, and the time lapse needs them all.
+test "whatever the page is doing, it leaves what's on show just when that's no longer open" {
+  set_time_limit(5m)
+  (doing, erased) = (each(Phase.night, :ready, :skating, :paused, :closed), each(1, 2, 7))
+  tab = open_after(List.filled(8, 100))
+  tab.resize(320, 300)
+  if doing == :night {
+    tab.click("Mar 14 2.00")
+    tab.click("Next morning")
+  }
+
+  if doing is :ready | :skating | :paused { tab.click("Mar 15 2.00") }
+  if doing is :skating | :paused { tab.key_down("up") }
+  wait(200ms)
+  if doing == :paused { tab.press("p") }
+
+  before = (on_show(tab), headline(tab))
+  erase_runs(tab, [erased])
+  if doing == :closed or erased < 2 {
+    expect on_show(tab) == date(erased) and clock(tab) == "0.00"
+    expect headline(tab).starts_with("{date(erased)}: ")
+  } else {
+    expect (on_show(tab), headline(tab)) == before
+  }
 }
