@@ -36,6 +36,13 @@ pub live shown_days = if @phase == :closed {
 
 task begin { pick_up_season() }
 
+// Runs can be erased while the page is open.
+task leave_what_is_locked {
+  run while if @phase == :closed { not career.is_complete } else { not career.is_open(@day) }
+
+  pick_up_season()
+}
+
 // Goes to the first morning that has no time, or to the time lapse if they all have one.
 fn pick_up_season() {
   go_to(min(career.records.size, last_day))
