@@ -1,5 +1,7 @@
-import test_tabs { css, open_blank_tab, wait }
-import ./playing { Player, open_with_runs, saved_logbook, skate_round }
+import json
+import test_tabs { BrowserTab, css, open_blank_tab, role, wait }
+import ./playing { Player, open_game, open_with_runs, saved_logbook, skate_round }
+import ./rules/head_waiter
 import ./rules/sample_runs { run_taking }
 import ./rules/thaw { last_day }
 import ./wording { seconds }
@@ -43,4 +45,39 @@ test "a run still counts when it can't be saved, and the player is told" {
   expect tab.texts(css("nav b"))[last_day] == seconds(run.trail.size)
   expect tab.is_visible("Close the hotel")
   expect tab.has_text(css("body"), "couldn't be saved")
+}
+
+fn times(tab: BrowserTab) -> List<Text> { tab.texts(css("nav b")).filter(time => time != "–") }
+
+// Each hotel gets the head waiter's trails from No. 8, which are only a record there.
+fn whole_seasons(seeds: [Int]) -> Logbook {
+  hotel = Season(8)
+  var his = Logbook {}, book = Logbook {}
+  for day in 0..morning_count {
+    his.offer(hotel.morning(day), head_waiter.skate_round(hotel.morning(day)))
+  }
+
+  for seed in seeds {
+    for day, trail in his.trails.values() { book.trails["{seed}/{day}"] = trail }
+  }
+
+  book
+}
+
+const times_at_8: List<Text> = [
+  "28.42", "29.68", "26.90", "27.90", "21.42", "21.14", "19.28", "17.90",
+]
+
+test "a new run outlasts a reload, though the old runs had filled local storage" {
+  set_time_limit(10m)
+  var full = whole_seasons([8] + List.filled_by(100, i => 100 + i))
+  full.trails["200/0"] = "A".repeat(5 * 1024 * 1024 - 100 - json.encode(full).size)
+  tab = open_game(saved: json.encode(full))
+  tab.resize(320, 300)
+  run = skate_round(tab, Season(11).morning(0))
+  expect not tab.is_visible(role(:alert))
+  tab.reload()
+  expect times(tab) == [seconds(run.trail.size)]
+  tab.visit("/?hotel=8")
+  expect times(tab) == times_at_8
 }
