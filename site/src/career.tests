@@ -1,6 +1,6 @@
 import json
 import test_tabs { BrowserTab, css, open_blank_tab, role, wait }
-import ./playing { Player, open_game, open_with_runs, saved_logbook, skate_round }
+import ./playing { Player, open_game, open_with_runs, save_the_old_way, saved_logbook, skate_round }
 import ./rules/head_waiter
 import ./rules/sample_runs { run_taking }
 import ./rules/thaw { last_day }
@@ -78,6 +78,21 @@ test "a new run outlasts a reload, though the old runs had filled local storage"
   expect not tab.is_visible(role(:alert))
   tab.reload()
   expect times(tab) == [seconds(run.trail.size)]
+  tab.visit("/?hotel=8")
+  expect times(tab) == times_at_8
+}
+
+test "300 whole seasons are kept, and leave room for more" {
+  set_time_limit(10m)
+  tab = open_game()
+  tab.resize(320, 300)
+  seeds = [8] + List.filled_by(299, i => 100 + i)
+  for batch in seeds.chunks(60) { save_the_old_way(tab, whole_seasons(batch)) }
+  run = skate_round(tab, Season(11).morning(0))
+  expect not tab.is_visible(role(:alert))
+  tab.reload()
+  expect times(tab) == [seconds(run.trail.size)] and not tab.is_visible(role(:alert))
+  expect tab.texts(css("nav [aria-current] small")) == ["Mar 14"]
   tab.visit("/?hotel=8")
   expect times(tab) == times_at_8
 }

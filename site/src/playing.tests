@@ -93,6 +93,14 @@ pub fn saved_logbook(tab: BrowserTab) -> Logbook {
   json.decode<Logbook>(tab.stored(:local, "logbook") else "")
 }
 
+// Adds runs to the slot that once held them all, as a tab that still has that page would.
+pub fn save_the_old_way(tab: BrowserTab, runs: Logbook) {
+  var book = json.try_decode<Logbook>(tab.stored(:local, "logbook") else "") else Logbook {}
+  for name, trail in runs.trails { book.trails[name] = trail }
+  tab.store(:local, "logbook", json.encode(book))
+  wait(100ms)
+}
+
 // Erases hotel 11's runs of these mornings, as another tab might.
 pub fn erase_runs(tab: BrowserTab, days: [Int]) {
   var book = saved_logbook(tab)
