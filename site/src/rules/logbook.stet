@@ -8,7 +8,7 @@ import ./season { Morning, Shift }
 pub data Logbook { trails: Map<Text, Text> = Map() }
 pub Logbook is Json
 
-fn entry_name(shift: Shift) -> Text { "{shift.seed}/{shift.day}" }
+pub fn entry_name(shift: Shift) -> Text { "{shift.seed}/{shift.day}" }
 
 pub fn Logbook.best(self, morning: Morning) -> Run? {
   // Whatever was saved, a record calls at every room on this morning's round.
@@ -76,6 +76,51 @@ pub fn Logbook.records(self, mornings: [Morning]) -> List<Run> {
   var records = List<Run>()
   for morning in mornings { records.push(@best(morning) else return records) }
   records
+}
+
+// Takes the morning's best run from some other logbooks.
+pub fn Logbook.take_best(edit self, morning: Morning, others: [Logbook]) {
+  // In whatever order they come, no run is lost to a slower one, and none is made up.
+  claim every other in others { @is_as_good_as(other, morning) }
+  claim @is_as_good_as(old self, morning)
+  claim @best(morning) == old @best(morning)
+    or any other in others { @best(morning) == other.best(morning) }
+  claim every another: Morning {
+    another.shift == morning.shift or @best(another) == old @best(another)
+  }
+
+  for other in others {
+    if other.best(morning) is some(run) { @offer(morning, run) }
+  }
+}
+
+pub spec fn Logbook.is_as_good_as(self, other: Logbook, morning: Morning) -> Bool {
+  other.best(morning) is not some(theirs)
+    or (@best(morning) is some(ours) and ours.trail.size <= theirs.trail.size)
+}
+
+// Whether one of the others has a faster run of this morning.
+pub fn Logbook.is_beaten(self, morning: Morning, others: [Logbook]) -> Bool {
+  // A tie doesn't count, or two equal runs could each be thrown away for the other.
+  claim result
+    == (@best(morning) is not none and any other in others { not @is_as_good_as(other, morning) })
+
+  ours = @best(morning) else return false
+  others.any(other => other.best(morning) is some(theirs) and theirs.trail.size < ours.trail.size)
+}
+
+// Drops the trails that have been copied elsewhere.
+pub fn Logbook.drop_copied(edit self, copied: Logbook) {
+  // A trail that has changed since it was copied stays.
+  claim every name, trail in old @trails {
+    if copied.trails.get(name) == trail {
+      not @trails.has(name)
+    } else {
+      @trails.get(name) == trail
+    }
+  }
+
+  @trails.retain((name, trail) => copied.trails.get(name) != trail)
 }
 
 // Each mark takes four bytes.

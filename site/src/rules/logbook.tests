@@ -53,3 +53,28 @@ test "a logbook is read and written as it always has been" {
   expect json.encode(book) == saved
   expect json.decode<Logbook>(saved).best(morning) == run_taking(7, morning)
 }
+
+fn book_with(ticks: Int, morning: Morning) -> Logbook {
+  var book = Logbook {}
+  book.offer(morning, run_taking(ticks, morning))
+  book
+}
+
+test "the fastest run of several logbooks is taken, and only slower ones are beaten" {
+  morning = Season(3).morning(0)
+  var damaged = Logbook {}, book = Logbook {}
+  damaged.trails["3/0"] = "AAAAAA=="
+  others = [damaged] + [30, 20, 25, 20].map(ticks => book_with(ticks, morning))
+  book.take_best(morning, others)
+  expect book == book_with(20, morning)
+  expect others.map(it => it.is_beaten(morning, others)) == [false, true, false, true, false]
+}
+
+test "a run isn't dropped for a copy of the one that it replaced" {
+  morning = Season(3).morning(0)
+  var book = book_with(20, morning)
+  book.drop_copied(book_with(30, morning))
+  expect book == book_with(20, morning)
+  book.drop_copied(book_with(20, morning))
+  expect book == Logbook {}
+}
