@@ -26,6 +26,7 @@ h2 { font-family: var(--font-heading) }
 }
 
 .game.closed { --aside-width: 25rem }
+.loading { grid-area: 1 / 1 / -1 / -1; place-self: center; color: var(--frost) }
 
 .game > header {
   grid-area: header;

@@ -14,7 +14,7 @@ import ./ticket { Stopwatch, Ticket }
 var listener = shortcuts.Listener()
 
 fn press(key: KeyEvent) {
-  if game.phase == :closed { return }
+  if game.phase is :loading | :closed { return }
   match shortcut_for(key, edit @listener) {
     some(:start_over) => game.start_over()
     some(:pause) => game.pause()
@@ -46,20 +46,28 @@ view Page() {
     on.keydown={press(event)}
     on.keyup={steering.release(event)}
   >
-    <header>
-      <h1>"Room Service " <em>"Until Spring"</em></h1>
-      <div class="tools"><HotelChooser/><SoundButton/></div>
-      <Calendar/>
-    </header>
-    <div class="stage">
-      <Rink/>
-      if game.phase is :ready | :paused { <Prompt/> }
-    </div>
-    <Caption/>
-    <aside>
-      if game.phase == :closed { <Results/> } else { <Duties/> }
-    </aside>
+    if game.phase == :loading {
+      <p class="loading" role="status">"Opening the logbook…"</p>
+    } else {
+      <Workplace/>
+    }
   </main>
+}
+
+view Workplace() {
+  <header>
+    <h1>"Room Service " <em>"Until Spring"</em></h1>
+    <div class="tools"><HotelChooser/><SoundButton/></div>
+    <Calendar/>
+  </header>
+  <div class="stage">
+    <Rink/>
+    if game.phase is :ready | :paused { <Prompt/> }
+  </div>
+  <Caption/>
+  <aside>
+    if game.phase == :closed { <Results/> } else { <Duties/> }
+  </aside>
 }
 
 view Duties() {

@@ -12,6 +12,7 @@ pub view Caption() {
   <div class="caption">
     <div role="status">
       match game.phase {
+        :loading => {}
         :night => {
           <h2>"Drip, drip, drip…"</h2>
           <p>"The sun works on the walls all day, and the stoves all night."</p>

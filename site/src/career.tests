@@ -1,6 +1,8 @@
 import json
-import test_tabs { BrowserTab, css, open_blank_tab, role, wait }
-import ./playing { Player, open_game, open_with_runs, save_the_old_way, saved_logbook, skate_round }
+import test_tabs { css, open_blank_tab, role, wait }
+import ./playing {
+  Player, is_filed, open_game, open_with_runs, save_the_old_way, skate_round, times,
+}
 import ./rules/head_waiter
 import ./rules/sample_runs { run_taking }
 import ./rules/thaw { last_day }
@@ -29,7 +31,7 @@ test "two tabs that skate at the same time both keep their runs" {
 
   runs = [other.lap.run, one.lap.run]
   for tab in [first, second] {
-    expect saved_logbook(tab).records([other.morning, one.morning]) == runs
+    expect is_filed(tab, other.morning, runs[0]) and is_filed(tab, one.morning, runs[1])
     expect tab.texts(css("nav b"))[5..] == ["100.00"] + runs.map(run => seconds(run.trail.size))
   }
 }
@@ -47,21 +49,19 @@ test "a run still counts when it can't be saved, and the player is told" {
   expect tab.has_text(css("body"), "couldn't be saved")
 }
 
-fn times(tab: BrowserTab) -> List<Text> { tab.texts(css("nav b")).filter(time => time != "–") }
-
 // Each hotel gets the head waiter's trails from No. 8, which are only a record there.
 fn whole_seasons(seeds: [Int]) -> Logbook {
   hotel = Season(8)
-  var his = Logbook {}, book = Logbook {}
+  var his = Logbook {}, all = Logbook {}
   for day in 0..morning_count {
     his.offer(hotel.morning(day), head_waiter.skate_round(hotel.morning(day)))
   }
 
   for seed in seeds {
-    for day, trail in his.trails.values() { book.trails["{seed}/{day}"] = trail }
+    for day, trail in his.trails.values() { all.trails["{seed}/{day}"] = trail }
   }
 
-  book
+  all
 }
 
 const times_at_8: List<Text> = [
@@ -85,6 +85,7 @@ test "a new run outlasts a reload, though the old runs had filled local storage"
 test "300 whole seasons are kept, and leave room for more" {
   set_time_limit(10m)
   tab = open_game()
+  tab.click("Sound")
   tab.resize(320, 300)
   seeds = [8] + List.filled_by(299, i => 100 + i)
   for batch in seeds.chunks(60) { save_the_old_way(tab, whole_seasons(batch)) }

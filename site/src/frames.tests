@@ -1,9 +1,7 @@
 // The other page tests run at ten frames a second. These run at real screens' rates, where a frame
 // is never a whole number of ticks. A wait ends halfway through a tick, so its answer is exact.
 import test_tabs { css, wait }
-import ./playing {
-  clock, color_of, headline, open_game, open_with_runs, saved_logbook, skate_round,
-}
+import ./playing { clock, color_of, headline, is_filed, open_game, open_with_runs, skate_round }
 import ./rules/run { Mark, Run }
 import ./rules/sample_runs { run_taking }
 import ./rules/season { Morning, Season }
@@ -87,5 +85,5 @@ test "a round on any screen is timed and saved just as it was skated" {
   wait(500ms)
   expect clock(tab) == seconds(ticks) and headline(tab).starts_with("Served in {seconds(ticks)} s")
   expect tab.texts(css(".lead")) == ["{seconds(ticks - 1000)} s behind the ghost"]
-  expect saved_logbook(tab).best(morning) == run
+  expect is_filed(tab, morning, run)
 }

@@ -9,10 +9,10 @@ import ./time_lapse
 
 const night_milliseconds = 2400.0
 
-pub type Phase = night | ready | skating | paused | over | closed
+pub type Phase = loading | night | ready | skating | paused | over | closed
 
-pub var phase = Phase.ready
-pub var day: Day = min(career.records.size, last_day)
+pub var phase = Phase.loading
+pub var day: Day = 0
 pub live morning = career.mornings[@day]
 pub var lap = Attempt(@morning)
 
@@ -34,7 +34,10 @@ pub live shown_days = if @phase == :closed {
   F64(@day) - @night_left
 }
 
-task begin { pick_up_season() }
+task begin {
+  await career.load()
+  pick_up_season()
+}
 
 // Runs can be erased while the page is open.
 task leave_what_is_locked {
@@ -50,7 +53,7 @@ fn pick_up_season() {
 }
 
 pub fn change_hotel(seed: Seed) {
-  career.move_to(seed)
+  await career.move_to(seed)
   pick_up_season()
 }
 

@@ -25,13 +25,13 @@ view HotelDialog(on.close) {
   var number: Seed? = career.season.building.seed
 
   fn move_to(seed: Seed) {
-    game.change_hotel(seed)
-    on.close()
+    await game.change_hotel(seed)
+    await on.close()
   }
 
   fn deal() {
     choices = surprise.choices(career.season.building.seed)
-    move_to(choices[Random.below(choices.size)])
+    await move_to(choices[Random.below(choices.size)])
   }
 
   <dialog.Dialog aria-label="Work at another hotel" on.close={on.close()}>
@@ -40,11 +40,11 @@ view HotelDialog(on.close) {
       "Each number is its own hotel, and always melts the same way. "
       "Send a friend this page’s address, and they can race the same thaw. Your times here are kept."
     </p>
-    <form on.submit={if @number is some(seed) { move_to(seed) }}>
+    <form on.submit={if @number is some(seed) { await move_to(seed) }}>
       <label>"Hotel number" <input inputmode="numeric" value={edit @number}/></label>
       <footer>
         <button type="button" class="ghost" on.click={on.close()}>"Cancel"</button>
-        <button type="button" on.click={deal()}>"Surprise me"</button>
+        <button type="button" on.click={await deal()}>"Surprise me"</button>
         <button class="primary" disabled={@number is none}>"Go there"</button>
       </footer>
     </form>

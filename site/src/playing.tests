@@ -2,6 +2,7 @@
 import json
 import math { pi }
 import test_tabs { BrowserTab, TestColor, css, open_blank_tab, role, wait }
+import ./archive
 import ./rules/attempt { Attempt }
 import ./rules/head_waiter { Pilot }
 import ./rules/logbook { Logbook }
@@ -38,6 +39,8 @@ pub fn open_after(times: [Int]) -> BrowserTab {
 pub fn clock(tab: BrowserTab) -> Text { tab.texts(role(:timer)).join("") }
 
 pub fn headline(tab: BrowserTab) -> Text { tab.texts(css(".caption h2")).join("") }
+
+pub fn times(tab: BrowserTab) -> List<Text> { tab.texts(css("nav b")).filter(time => time != "–") }
 
 // Where a place in the hotel is on the canvas, while the whole hotel is in view.
 pub fn pixel_of(tab: BrowserTab, place: Vector) -> Vector {
@@ -89,8 +92,16 @@ pub fn skate_round(tab: BrowserTab, morning: Morning, head_start: Duration = 0ms
   player.lap.run
 }
 
-pub fn saved_logbook(tab: BrowserTab) -> Logbook {
-  json.decode<Logbook>(tab.stored(:local, "logbook") else "")
+pub fn key_of(morning: Morning, run: Run) -> Text {
+  var page = Logbook {}
+  page.offer(morning, run)
+  archive.file_key(page.trails.keys()[0], page.trails.values()[0])
+}
+
+// Whether the browser has a file that reads back as just this run.
+pub fn is_filed(tab: BrowserTab, morning: Morning, run: Run) -> Bool {
+  file = tab.stored_file(key_of(morning, run)) else return false
+  json.decode<Logbook>(file.text()).best(morning) == run
 }
 
 // Adds runs to the slot that once held them all, as a tab that still has that page would.
@@ -101,11 +112,13 @@ pub fn save_the_old_way(tab: BrowserTab, runs: Logbook) {
   wait(100ms)
 }
 
-// Erases hotel 11's runs of these mornings, as another tab might.
-pub fn erase_runs(tab: BrowserTab, days: [Int]) {
-  var book = saved_logbook(tab)
-  for day in days { _ = book.trails.swap_remove("11/{day}") }
-  tab.store(:local, "logbook", json.encode(book))
+// Erases the runs that `open_after` saved for these mornings, as another tab might.
+pub fn erase_runs(tab: BrowserTab, days: [Int], ticks: Int = 100) {
+  season = Season(11)
+  for morning in days.map(day => season.morning(day)) {
+    tab.store_file(key_of(morning, run_taking(ticks, morning)), none)
+  }
+
   wait(100ms)
 }
 
