@@ -13,9 +13,10 @@ import ./rules/skater { Controls }
 import ./rules/vector { Vector }
 
 // At ten frames a second, each frame is exactly five ticks.
-pub fn open_game(address: Str = "/", saved: Str? = none, frame_rate: Int = 10) -> BrowserTab {
+pub fn open_game(address: Str = "/", saved: Str? = none, frame_rate: Int = 10, has_touch_screen: Bool = false) -> BrowserTab {
   tab = open_blank_tab()
   tab.set_frame_rate(frame_rate)
+  if has_touch_screen { tab.add_touch_screen() }
   tab.store(:local, "logbook", saved)
   tab.visit(address)
   wait(300ms)
@@ -23,17 +24,18 @@ pub fn open_game(address: Str = "/", saved: Str? = none, frame_rate: Int = 10) -
 }
 
 // Opens the game for someone who has skated these runs on hotel 11's first mornings.
-pub fn open_with_runs(runs: [Run], frame_rate: Int = 10) -> BrowserTab {
+pub fn open_with_runs(runs: [Run], frame_rate: Int = 10, has_touch_screen: Bool = false) -> BrowserTab {
   season = Season(11)
   var book = Logbook {}
   for day, run in runs { book.offer(season.morning(day), run) }
-  open_game(saved: json.encode(book), frame_rate: frame_rate)
+  open_game(saved: json.encode(book), frame_rate: frame_rate, has_touch_screen: has_touch_screen)
 }
 
 // The same, for runs that took these numbers of ticks.
-pub fn open_after(times: [Int]) -> BrowserTab {
+pub fn open_after(times: [Int], has_touch_screen: Bool = false) -> BrowserTab {
   season = Season(11)
-  open_with_runs(List.filled_by(times.size, day => run_taking(times[day], season.morning(day))))
+  runs = List.filled_by(times.size, day => run_taking(times[day], season.morning(day)))
+  open_with_runs(runs, has_touch_screen: has_touch_screen)
 }
 
 pub fn clock(tab: BrowserTab) -> Text { tab.texts(role(:timer)).join("") }

@@ -1,0 +1,47 @@
+import test_tabs { BoundingBox, BrowserTab, css, role, wait }
+import ./playing { headline, open_after, pixel_of }
+import ./rules/season { Season }
+import ./rules/vector { Vector }
+
+with test_tabs
+
+fn open_phone(width: Int, height: Int, mornings_served: Int) -> BrowserTab {
+  tab = open_after(List.filled(mornings_served, 5000), has_touch_screen: true)
+  tab.resize(width, height)
+  wait(100ms)
+  tab
+}
+
+fn is_inside(inner: BoundingBox, outer: BoundingBox) -> Bool {
+  outer.x <= inner.x
+    and inner.x + inner.width <= outer.x + outer.width
+    and outer.y <= inner.y
+    and inner.y + inner.height <= outer.y + outer.height
+}
+
+fn expect_room_to_skate(width: Int, height: Int, mornings_served: Int, progress: Str) {
+  tab = open_phone(width, height, mornings_served)
+  screen = BoundingBox { x: 0.0, y: 0.0, width: F64(width), height: F64(height) }
+  rink = tab.bounding_box(css("canvas"))
+  expect rink.height >= 260.0 and is_inside(rink, screen)
+  covers = tab.bounding_boxes(css("header, .prompt, .caption, aside"))
+  for room in Season(11).building.rooms {
+    half = Vector(room.floor.width, room.floor.height) / 2.0
+    corner = pixel_of(tab, room.floor.center - half)
+    size = pixel_of(tab, room.floor.center + half) - corner
+    box = BoundingBox { x: rink.x + corner.x, y: rink.y + corner.y, width: size.x, height: size.y }
+    expect not covers.any(cover => cover.overlaps(box))
+  }
+
+  expect is_inside(tab.bounding_box(css(".prompt")), screen)
+  tab.key_down("up")
+  wait(500ms)
+  expect headline(tab) == progress and tab.bounding_box(css("canvas")) == rink
+  for target in [role(:timer), css(".caption h2"), "Pause", "Start over"] {
+    expect is_inside(tab.bounding_box(target), screen)
+  }
+}
+
+test "a phone on its side has a tall rink, with every room and the clock in view" {
+  expect_room_to_skate(800, 380, 0, "5 rooms to go")
+}
