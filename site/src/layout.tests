@@ -45,3 +45,34 @@ fn expect_room_to_skate(width: Int, height: Int, mornings_served: Int, progress:
 test "a phone on its side has a tall rink, with every room and the clock in view" {
   expect_room_to_skate(800, 380, 0, "5 rooms to go")
 }
+
+fn any_phone() -> (Int, Int) { each((640, 360), (667, 375), (800, 380), (932, 430)) }
+
+// Mar 16 has the longest caption.
+test "every phone on its side has room to skate" {
+  set_time_limit(5m)
+  (width, height) = any_phone()
+  (mornings_served, progress) = each((0, "5 rooms to go"), (3, "6 rooms to go"))
+  expect_room_to_skate(width, height, mornings_served, progress)
+}
+
+test "every control is within reach on a phone on its side" {
+  set_time_limit(5m)
+  (width, height) = any_phone()
+  tab = open_phone(width, height, 8)
+  screen = BoundingBox { x: 0.0, y: 0.0, width: F64(width), height: F64(height) }
+  for choice in ["Spring", "Mar 16 100.00"] {
+    tab.tap(choice)
+    expect tab.bounding_box(css("canvas")).height >= 260.0
+    expect not tab.overflows_horizontally(css("html, aside, nav button"))
+    controls = tab.bounding_boxes(css(":is(header, .caption) :is(button, input)"))
+    for control in controls {
+      expect is_inside(control, screen) and controls.count(it => it.overlaps(control)) == 1
+    }
+  }
+
+  tab.scroll_by(css("aside"), 0.0, 1000.0)
+  expect is_inside(tab.bounding_box(role(:switch)), screen)
+  tab.tap(role(:switch))
+  expect tab.is_checked(role(:switch))
+}
