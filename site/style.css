@@ -97,3 +97,36 @@ h1 em { color: var(--mint); font-weight: 400 }
   .tools > button { padding-inline: 0.2rem; font-size: 0.75rem }
   .stage { border-radius: 0 }
 }
+
+/* A phone on its side has no height to spare, so the caption goes beside the rink. */
+@media (max-height: 500px) and (min-aspect-ratio: 3/2) {
+  .game {
+    grid-template:
+      "header header" auto
+      "stage caption" auto
+      "stage aside" minmax(0, 1fr) / minmax(0, 1fr) min(20rem, 42%);
+    height: 100dvh;
+  }
+
+  .game.closed { grid-template-columns: minmax(0, 1fr) 23rem }
+  .game > header { flex-wrap: nowrap; column-gap: 0.5rem; padding: 0.25rem 0.5rem }
+  .game > aside { gap: 0.4rem; padding: 0 0.75rem 0.5rem }
+  h1 { font-size: 0.9rem; line-height: 1.1 }
+  h1 em { display: block }
+  .tools { margin: 0 auto 0 0 }
+  .tools > button { padding-inline: 0.2rem; font-size: 0.75rem; white-space: nowrap }
+
+  /* The prompt has a strip of its own, which stays so that the hotel doesn't jump. */
+  .stage { border-radius: 0 }
+  .stage canvas { height: calc(100% - 1.75rem); border-radius: 0 14px 14px 0 }
+
+  .prompt {
+    inset: auto 0 0;
+    display: grid;
+    align-items: center;
+    height: 1.75rem;
+    padding: 0 0.25rem;
+    font-size: 0.8rem;
+    line-height: 1;
+  }
+}

@@ -25,3 +25,8 @@ button[aria-current] { background: var(--gold); color: var(--night) }
   nav { gap: 2px }
   button { font-size: 0.7rem }
 }
+
+@media (max-height: 500px) and (min-aspect-ratio: 3/2) {
+  nav { gap: 2px }
+  button { font-size: 0.7rem }
+}

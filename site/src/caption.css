@@ -18,3 +18,10 @@ p { margin: 0.15rem 0 0; color: var(--frost); font-size: 0.92rem; line-height: 1
   .caption { min-height: 8.5rem; padding-inline: 1rem }
   h2 { font-size: 1.1rem }
 }
+
+@media (max-height: 500px) and (min-aspect-ratio: 3/2) {
+  .caption { align-content: start; min-height: 0; padding: 0.25rem 0.75rem 0.5rem }
+  [role=status] { flex-basis: 100% }
+  h2 { font-size: 1.05rem }
+  p { font-size: 0.8rem }
+}

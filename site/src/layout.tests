@@ -75,4 +75,10 @@ test "every control is within reach on a phone on its side" {
   expect is_inside(tab.bounding_box(role(:switch)), screen)
   tab.tap(role(:switch))
   expect tab.is_checked(role(:switch))
+  expect is_inside(tab.bounding_box(role(:timer)), tab.bounding_box(css("aside")))
+
+  tab.tap("Hotel No. 11")
+  for control in tab.bounding_boxes(css("dialog :is(button, input)")) {
+    expect is_inside(control, screen)
+  }
 }

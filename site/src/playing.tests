@@ -13,7 +13,12 @@ import ./rules/skater { Controls }
 import ./rules/vector { Vector }
 
 // At ten frames a second, each frame is exactly five ticks.
-pub fn open_game(address: Str = "/", saved: Str? = none, frame_rate: Int = 10, has_touch_screen: Bool = false) -> BrowserTab {
+pub fn open_game(
+  address: Str = "/",
+  saved: Str? = none,
+  frame_rate: Int = 10,
+  has_touch_screen: Bool = false,
+) -> BrowserTab {
   tab = open_blank_tab()
   tab.set_frame_rate(frame_rate)
   if has_touch_screen { tab.add_touch_screen() }
@@ -24,7 +29,11 @@ pub fn open_game(address: Str = "/", saved: Str? = none, frame_rate: Int = 10, h
 }
 
 // Opens the game for someone who has skated these runs on hotel 11's first mornings.
-pub fn open_with_runs(runs: [Run], frame_rate: Int = 10, has_touch_screen: Bool = false) -> BrowserTab {
+pub fn open_with_runs(
+  runs: [Run],
+  frame_rate: Int = 10,
+  has_touch_screen: Bool = false,
+) -> BrowserTab {
   season = Season(11)
   var book = Logbook {}
   for day, run in runs { book.offer(season.morning(day), run) }

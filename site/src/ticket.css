@@ -28,3 +28,10 @@ li i { margin-left: auto; font-style: normal; font-variant-numeric: tabular-nums
 @media (max-width: 760px) {
   [role=timer] { font-size: 2.25rem }
 }
+
+/* The clock stays in view while the ticket scrolls under it. */
+@media (max-height: 500px) and (min-aspect-ratio: 3/2) {
+  .stopwatch { display: contents }
+  [role=timer] { position: sticky; top: 0; z-index: 1; background: var(--night); font-size: 2.25rem }
+  .lead { flex: none; margin: 0 }
+}
