@@ -2,7 +2,7 @@
 // referee judge a trail again whenever it's read.
 import codec
 import json { Json }
-import ./run { Mark, Run, completes }
+import ./run { Mark, Run, completes, replay }
 import ./season { Morning, Shift }
 
 pub data Logbook { trails: Map<Text, Text> = Map() }
@@ -18,16 +18,6 @@ pub fn Logbook.best(self, morning: Morning) -> Run? {
 
   record = replay(try unpack(try @trails.get(entry_name(morning.shift))), morning)
   if record.time() is none { none } else { record }
-}
-
-// The referee follows a trail until the run is over, and ignores the rest.
-fn replay(trail: [Mark], morning: Morning) -> Run {
-  claim result.is_of(morning) and result.trail.is_prefix_of(trail)
-  claim result.trail.size == trail.size or result.is_over()
-
-  var run = Run(morning.shift, morning.round.kitchen, morning.round.spots())
-  for mark in trail { run.advance(mark) }
-  run
 }
 
 // Saves a run if it's the morning's best so far.

@@ -111,6 +111,16 @@ pub fn Run.advance(edit self, mark: Mark) {
   }
 }
 
+// The referee follows a trail until the run is over, and ignores the rest.
+pub fn replay(trail: [Mark], morning: Morning) -> Run {
+  claim result.is_of(morning) and result.trail.is_prefix_of(trail)
+  claim result.trail.size == trail.size or result.is_over()
+
+  var run = Run(morning.shift, morning.round.kitchen, morning.round.spots())
+  for mark in trail { run.advance(mark) }
+  run
+}
+
 // Where the waiter was after some ticks, which needn't be whole.
 pub fn Run.position_at(self, ticks: F64) -> Vector {
   whole = ticks.floor().to_int_clamped(-1, @trail.size)
