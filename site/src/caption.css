@@ -13,6 +13,8 @@
 [role=status] { flex: 1 1 18rem }
 h2 { margin: 0; color: var(--gold); font-size: 1.35rem }
 p { margin: 0.15rem 0 0; color: var(--frost); font-size: 0.92rem; line-height: 1.35 }
+.warning { color: var(--coral); font-weight: 600 }
+.verdict { color: white; font-weight: 700 }
 
 @media (max-width: 760px) {
   .caption { min-height: 8.5rem; padding-inline: 1rem }

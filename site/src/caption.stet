@@ -2,21 +2,25 @@
 import ./career
 import ./closing { Playback }
 import ./game
+import ./racing
 import ./rivals
+import ./rules/challenge { Challenge }
 import ./rules/rating
 import ./rules/thaw { last_day }
 import ./stars { Stars }
-import ./wording { date, seconds }
+import ./wording { date, seconds, verdict }
 
 pub view Caption() {
   <div class="caption">
     <div role="status">
+      if racing.is_link_damaged { <p class="warning">"This challenge link is damaged"</p> }
       match game.phase {
         :loading => {}
         :night => {
           <h2>"Drip, drip, drip…"</h2>
           <p>"The sun works on the walls all day, and the stoves all night."</p>
         }
+        :ready if racing.current is some(rival) => <Invitation rival={rival}/>
         :ready if game.day == 0 => <Welcome/>
         :ready => <Briefing/>
         :skating => <Progress/>
@@ -31,6 +35,13 @@ pub view Caption() {
             "Here’s every morning’s best route, laid over the thaw. For a new season, change the hotel’s number."
           </p>
         }
+      }
+      if game.phase is :ready | :over
+          and racing.current is not none
+          and not career.is_open(game.day) {
+        <p class="warning">
+          "{date(game.day)} is still locked for you, so this run won’t count toward your season."
+        </p>
       }
     </div>
     if game.phase == :closed { <Playback/> } else { <Buttons/> }
@@ -47,6 +58,16 @@ view Buttons() {
       if game.day == last_day { "Close the hotel" } else { "Next morning" }
     </button>
   }
+  if racing.current is not none {
+    <button on.click={game.pick_up_season()}>"Leave the challenge"</button>
+  }
+}
+
+view Invitation(rival: Challenge) {
+  <h2>
+    <bdi>{rival.sender()}</bdi>" challenges you: {seconds(rival.ticks())} s on {date(game.day)}"
+  </h2>
+  <p>"Skate to every gold room, in any order, and back to the kitchen before their ghost."</p>
 }
 
 view Welcome() {
@@ -82,6 +103,7 @@ view Outcome() {
   if game.lap.run.time() is some(ticks) {
     stars = rating.stars(ticks, rivals.head_waiters_run)
     <h2>"Served in {seconds(ticks)} s " <Stars count={stars}/></h2>
+    if racing.current is some(rival) { <p class="verdict">{verdict(ticks, rival)}</p> }
     <p>{review(stars)}</p>
   } else {
     <h2>"Breakfast has gone cold"</h2>

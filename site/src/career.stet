@@ -11,7 +11,7 @@ import ./rules/thaw { Day, morning_count }
 const usual_hotel = 11
 
 live last_hotel = storage.slot("hotel", usual_hotel)
-pub var season = Season(first_hotel())
+pub var season = Season(hotel_for_address())
 pub live mornings = List.filled_by(morning_count, day => @season.morning(day))
 
 // This hotel's best runs.
@@ -22,13 +22,6 @@ pub live records = @book.records(@mornings)
 
 pub live is_complete = @records.size == morning_count
 
-// The address always names the hotel, so that it can be sent to a friend.
-task name_hotel_in_address {
-  restart on @season.building.seed
-
-  router.replace("?hotel={@season.building.seed}")
-}
-
 // The browser doesn't announce that it has cleared a site's files.
 task read_again_on_return {
   loop {
@@ -37,20 +30,30 @@ task read_again_on_return {
   }
 }
 
-fn first_hotel() -> Seed {
-  linked = Seed.of((router.query("hotel") else "").to_int() else 0)
-  linked else Seed.of(@last_hotel.value) else usual_hotel
+pub fn linked_hotel() -> Seed? { Seed.of((router.query("hotel") else "").to_int() else 0) }
+
+fn hotel_for_address() -> Seed {
+  linked_hotel() else Seed.of(@last_hotel.value) else usual_hotel
 }
 
-pub fn load() {
+pub fn follow_address() {
+  seed = hotel_for_address()
+  if seed == @season.building.seed { await load() } else { await show(seed) }
+}
+
+fn load() {
   take_in(await archive.read(@season.building.seed, copy @book))
 }
 
-// The old hotel stays on show until the new one's runs have been read.
 pub fn move_to(seed: Seed) {
+  await show(seed)
+  @last_hotel.set(seed)
+}
+
+// The old hotel stays on show until the new one's runs have been read.
+fn show(seed: Seed) {
   found = await archive.read(seed, copy @book)
   @season = Season(seed)
-  @last_hotel.set(seed)
   take_in(found)
 
   // Any reading that's under way is of the old hotel.
@@ -71,7 +74,9 @@ pub action read_again() {
 
 pub fn is_open(day: Day) -> Bool { day <= @records.size }
 
+// A challenge lets a locked morning be skated, but that doesn't count.
 pub fn hand_in(morning: Morning, run: Run) {
+  if not is_open(morning.shift.day) { return }
   @book.offer(morning, run)
   if @book.best(morning) != run { return }
   archive.keep(morning, run)

@@ -1,6 +1,9 @@
 // The state of play.
+import router
 import ./career
+import ./racing
 import ./rules/attempt { Attempt }
+import ./rules/challenge
 import ./rules/hotel { Seed }
 import ./rules/skater { Controls, ticks_per_second }
 import ./rules/thaw { Day, last_day }
@@ -17,6 +20,7 @@ pub live morning = career.mornings[@day]
 pub var lap = Attempt(@morning)
 
 tested claim @lap.run.is_of(@morning)
+tested claim racing.current is not some(rival) or rival.run.is_of(@morning)
 
 // The part of a tick that has gone by since the last whole one.
 var spare_ticks = 0.0
@@ -34,20 +38,53 @@ pub live shown_days = if @phase == :closed {
   F64(@day) - @night_left
 }
 
-task begin {
-  await career.load()
+// The browser doesn't load the page again for Back, or for a link that differs only after its #.
+task follow_address {
+  open_address()
+  loop {
+    await Window.wait_for(["popstate"])
+    is_plain = racing.current is none and not challenge.is_in(router.fragment())
+    is_on_show = @phase != :loading and career.linked_hotel() == career.season.building.seed
+    if not (is_plain and is_on_show) { open_address() }
+  }
+}
+
+action open_address() {
+  restart if running
+
+  @phase = :loading
+  await career.follow_address()
   pick_up_season()
+  if not challenge.is_in(router.fragment()) { return }
+
+  // A link that names no hotel isn't judged on some other one's ice.
+  is_here = career.linked_hotel() == career.season.building.seed
+  racing.take_up(if is_here { challenge.read(router.fragment(), career.mornings) } else { none })
+  @day = racing.current?.run.shift.day else return
+  start_over()
+}
+
+// Outside a challenge the address names just the hotel, so that it can be sent to a friend.
+task name_hotel_in_address {
+  run while @phase != :loading and racing.current is none
+  restart on career.season.building.seed
+
+  router.replace("?hotel={career.season.building.seed}")
 }
 
 // Runs can be erased while the page is open.
 task leave_what_is_locked {
-  run while if @phase == :closed { not career.is_complete } else { not career.is_open(@day) }
+  run while match @phase {
+    :loading => false
+    :closed => not career.is_complete
+    else => racing.current is none and not career.is_open(@day)
+  }
 
   pick_up_season()
 }
 
 // Goes to the first morning that has no time, or to the time lapse if they all have one.
-fn pick_up_season() {
+pub fn pick_up_season() {
   go_to(min(career.records.size, last_day))
   close_hotel()
 }
@@ -59,7 +96,11 @@ pub fn change_hotel(seed: Seed) {
 
 // The clock waits for the player to push off, both at the start and after a pause.
 pub fn advance(milliseconds: F64, controls: Controls) {
-  if @phase is :ready | :paused and controls.aim is not none { @phase = :skating }
+  if @phase is :ready | :paused and controls.aim is not none {
+    @phase = :skating
+    racing.dismiss_notice()
+  }
+
   if @phase == :skating { skate(milliseconds, controls) }
   if @phase == :night { pass_night(milliseconds) }
   if @phase == :closed { time_lapse.advance(milliseconds) }
@@ -75,6 +116,7 @@ fn skate(milliseconds: F64, controls: Controls) {
   if @lap.run.is_over() {
     @phase = :over
     career.hand_in(@morning, @lap.run)
+    racing.hand_in(@lap.run)
   }
 }
 
@@ -98,6 +140,7 @@ pub fn start_over() {
 
 pub fn go_to(chosen: Day) {
   if not career.is_open(chosen) { return }
+  racing.leave()
   @day = chosen
   start_over()
 }
@@ -114,6 +157,7 @@ pub fn move_on() {
 // Shows the time lapse, if every morning has been served.
 pub fn close_hotel() {
   if not career.is_complete { return }
+  racing.leave()
   @phase = :closed
   time_lapse.play_from_start()
 }

@@ -1,10 +1,8 @@
-import test_tabs { BrowserTab, css, wait }
-import ./playing { clock, erase_runs, headline, open_after }
+import test_tabs { css, wait }
+import ./playing { clock, erase_runs, headline, on_show, open_after }
 import ./wording { date }
 
 with test_tabs
-
-fn on_show(tab: BrowserTab) -> Text { tab.texts(css("nav [aria-current] small")).join("") }
 
 test "erasing the saved runs goes back to Mar 13, from the time lapse or from Mar 17" {
   (count, shown) = each((8, "Spring"), (4, "Mar 17"))

@@ -57,9 +57,9 @@ fn draw_joystick(pen: Pen, camera: Camera) {
 }
 
 fn draw_lines(pen: Pen, seconds: F64) {
-  if rivals.yesterdays_run is some(yesterday) {
+  if rivals.dashed_run is some(rival) {
     opacity = if game.phase == :skating { 0.3 } else { 0.75 }
-    routes.draw_dashed(pen, yesterday, seconds, Color(222.0, 208.0, 255.0).css(opacity))
+    routes.draw_dashed(pen, rival, seconds, Color(222.0, 208.0, 255.0).css(opacity))
   }
 
   if rivals.shows_hint {

@@ -4,12 +4,14 @@ import math { pi }
 import test_tabs { BrowserTab, TestColor, css, open_blank_tab, role, wait }
 import ./archive
 import ./rules/attempt { Attempt }
+import ./rules/challenge { Challenge }
 import ./rules/head_waiter { Pilot }
 import ./rules/logbook { Logbook }
 import ./rules/run { Run }
 import ./rules/sample_runs { run_taking }
 import ./rules/season { Morning, Season }
 import ./rules/skater { Controls }
+import ./rules/thaw { Day }
 import ./rules/vector { Vector }
 
 // At ten frames a second, each frame is exactly five ticks.
@@ -47,9 +49,23 @@ pub fn open_after(times: [Int], has_touch_screen: Bool = false) -> BrowserTab {
   open_with_runs(runs, has_touch_screen: has_touch_screen)
 }
 
+// The address of a challenge at hotel 11, as the page would write it.
+pub fn link_to(run: Run, name: Str) -> Text {
+  sent = Challenge.of(challenge.name_from(name), run.trail, Season(11).morning(run.shift.day))
+  "/?hotel=11#{sent?.fragment() else panic("the run was refused")}"
+}
+
+pub fn his_run(day: Day) -> Run { head_waiter.skate_round(Season(11).morning(day)) }
+
+pub fn wandas_link() -> Text { link_to(his_run(4), "Wanda Sharp") }
+
+pub const wandas_headline = "Wanda Sharp challenges you: 25.66 s on Mar 17"
+
 pub fn clock(tab: BrowserTab) -> Text { tab.texts(role(:timer)).join("") }
 
 pub fn headline(tab: BrowserTab) -> Text { tab.texts(css(".caption h2")).join("") }
+
+pub fn on_show(tab: BrowserTab) -> Text { tab.texts(css("nav [aria-current] small")).join("") }
 
 pub fn times(tab: BrowserTab) -> List<Text> { tab.texts(css("nav b")).filter(time => time != "–") }
 
@@ -101,6 +117,29 @@ pub fn skate_round(tab: BrowserTab, morning: Morning, head_start: Duration = 0ms
 
   player.hold(tab, [])
   player.lap.run
+}
+
+// A way round Mar 17 that was found by a search. Each digit is a tenth of a second's direction, in
+// eighths of a turn from the east, plus 8 for the brake. The first delivery is at 4.40.
+const quick_round = [
+  "eeeef5255566666565544444444444455699f7777776da3333ed3332233333333222221eee6666666666",
+  "5554433332a911122222222222221112221111d80000072507777666771000000000000011322b2bd653",
+  "66566677770077636666766567777777666aab33332222751112322222222333444444455566666",
+]
+
+// Skates Mar 17 by the keyboard in 24.66, after standing on the brake for some whole seconds.
+// `on_the_way` is called after each tenth of a second.
+pub fn skate_quickly(tab: BrowserTab, seconds_late: Int, on_the_way: fn()) {
+  var player = Player(Season(11).morning(4))
+  for digit in ("e".repeat(10 * seconds_late) + quick_round.join("")).chars {
+    number = digit.to_digit(16) else panic("it's a hex digit")
+    exact = Vector.at_angle(F64(number) * pi / 4.0)
+    player.hold(tab, keys_for(Vector(exact.x.round(), exact.y.round()), number >= 8))
+    wait(100ms)
+    on_the_way()
+  }
+
+  player.hold(tab, [])
 }
 
 pub fn key_of(morning: Morning, run: Run) -> Text {

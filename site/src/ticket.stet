@@ -3,8 +3,7 @@ import icons { Icon }
 import ./game
 import ./rivals
 import ./rules/rating
-import ./wording { seconds, standing }
-import ./career
+import ./wording { seconds, standing, the_ghost }
 
 pub view Stopwatch() {
   live behind = rating.ticks_behind(game.lap.run, rivals.ghost)
@@ -12,12 +11,16 @@ pub view Stopwatch() {
   <div class="stopwatch">
     <p role="timer" aria-label="Your time">{seconds(game.lap.run.trail.size)}</p>
     <p class="lead" class.ahead={(@behind else 0) <= 0}>
-      if standing(game.lap.run, rivals.ghost) is some(words) { {words} }
+      if standing(game.lap.run, rivals.ghost, name: rivals.challenger else the_ghost)
+          is some(words) {
+        {words}
+      }
     </p>
     <dl class="targets">
+      if rivals.challenger is some(name) { <Target label={name} ticks={rivals.ghost.time()}/> }
       <Target label="Yesterday" ticks={rivals.yesterdays_run?.time()}/>
       <Target label="Head waiter" ticks={rivals.head_waiters_run.time()}/>
-      <Target label="Your best" ticks={career.records.get(game.day)?.time()}/>
+      <Target label="Your best" ticks={rivals.own_best?.time()}/>
     </dl>
   </div>
 }

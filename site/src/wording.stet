@@ -1,21 +1,29 @@
 // How the page writes its figures.
+import ./rules/challenge { Challenge }
 import ./rules/rating
 import ./rules/run { Run }
 import ./rules/skater { ticks_per_second }
 import ./rules/thaw { Day }
 
+pub const the_ghost = "the ghost"
+
 pub fn seconds(ticks: Int) -> Text { (F64(ticks) / F64(ticks_per_second)).to_fixed(2) }
 
 // How a run compares with the ghost's, at its finish or its latest delivery.
-pub fn standing(run: Run, ghost: Run) -> Text? {
-  words = gap(try rating.ticks_behind(run, ghost))
+pub fn standing(run: Run, ghost: Run, name: Str = the_ghost) -> Text? {
+  words = gap(try rating.ticks_behind(run, ghost), name: name)
   is_uneven_finish = run.time() is not none and ghost.spots.size < run.spots.size
   if is_uneven_finish { "{words}, who had one room fewer" } else { words }
 }
 
-fn gap(ticks_behind: Int) -> Text {
-  if ticks_behind == 0 { return "level with the ghost" }
-  "{seconds(ticks_behind.abs())} s {if ticks_behind < 0 { "ahead of" } else { "behind" }} the ghost"
+fn gap(ticks_behind: Int, name: Str = the_ghost) -> Text {
+  if ticks_behind == 0 { return "level with {name}" }
+  "{seconds(ticks_behind.abs())} s {if ticks_behind < 0 { "ahead of" } else { "behind" }} {name}"
+}
+
+pub fn verdict(ticks: Int, rival: Challenge) -> Text {
+  if ticks == rival.ticks() { return "A dead heat" }
+  if ticks < rival.ticks() { "You win" } else { "{rival.sender()} wins" }
 }
 
 // The last morning is the spring equinox.
