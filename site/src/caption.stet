@@ -7,6 +7,7 @@ import ./rivals
 import ./rules/challenge { Challenge }
 import ./rules/rating
 import ./rules/thaw { last_day }
+import ./sending { ChallengeButton }
 import ./stars { Stars }
 import ./wording { date, seconds, verdict }
 
@@ -57,6 +58,9 @@ view Buttons() {
     <button class="primary" autofocus={game.phase == :over} on.click={game.move_on()}>
       if game.day == last_day { "Close the hotel" } else { "Next morning" }
     </button>
+  }
+  if game.phase is :ready | :over and rivals.own_best is some(best) {
+    <ChallengeButton key={game.day} best={best}/>
   }
   if racing.current is not none {
     <button on.click={game.pick_up_season()}>"Leave the challenge"</button>

@@ -1,8 +1,9 @@
 import json
 import test_tabs { BrowserTab, css, wait }
 import ./playing {
-  clock, color_of, erase_runs, headline, his_run, key_of, link_to, save_the_old_way, on_show,
-  open_after, open_game, skate_quickly, skate_round, times, wandas_headline, wandas_link,
+  clock, color_of, copy_challenge, follow, without_site, erase_runs, headline, his_run, key_of,
+  link_to, save_the_old_way, on_show, open_after, open_game, skate_quickly, skate_round, times,
+  wandas_headline, wandas_link,
 }
 import ./rules/logbook { Logbook }
 import ./rules/run { Mark }
@@ -23,11 +24,6 @@ fn warnings(tab: BrowserTab) -> List<Text> { tab.texts(css(".warning")) }
 fn targets(tab: BrowserTab) -> List<Text> { tab.texts(css(".targets div")) }
 
 fn outcome(tab: BrowserTab) -> Text { tab.texts(css(".caption h2, .verdict, .lead")).join(" / ") }
-
-fn follow(tab: BrowserTab, link: Str) {
-  tab.visit(link)
-  wait(300ms)
-}
 
 // Silence and a small canvas make a whole round quicker to test.
 fn prepare_to_skate(tab: BrowserTab) {
@@ -73,9 +69,10 @@ test "a locked morning is timed and has a winner, but nothing is saved or opened
   skate_quickly(tab, 2, () => {})
   expect outcome(tab) == "Served in 26.66 s ★★☆ / Wanda Sharp wins / 1.00 s behind Wanda Sharp"
   expect targets(tab).last() == "Your best 24.66" and not tab.is_visible("Next morning")
+  reply = without_site(copy_challenge(tab, ""))
 
   tab.reload()
-  expect headline(tab) == wandas_headline
+  expect headline(tab) == wandas_headline and not tab.is_visible("Challenge a friend")
   tab.click("Leave the challenge")
   expect on_show(tab) == "Mar 13" and times(tab).is_empty() and tab.address() == "/?hotel=11"
   expect tab.count(css("nav button:enabled")) == 1
@@ -83,6 +80,9 @@ test "a locked morning is timed and has a winner, but nothing is saved or opened
   // A run that had been saved would show once the mornings before it have times.
   save_the_old_way(tab, first_times(4))
   expect times(tab).size == 4
+
+  follow(tab, reply)
+  expect headline(tab) == "Anonymous challenges you: 24.66 s on Mar 17"
 }
 
 fn first_times(count: Int) -> Logbook {

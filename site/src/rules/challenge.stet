@@ -49,6 +49,12 @@ pub fn Challenge.of(name: Name, trail: [Mark], morning: Morning) -> Challenge? {
   Challenge { name, run: try judge(trail, morning) }
 }
 
+pub fn Challenge.signed(self, name: Name) -> Challenge {
+  claim result.name == name and result.run == @run
+
+  Challenge { name, run: @run }
+}
+
 pub fn Challenge.sender(self) -> Text {
   trimmed = unicode.trim(@name)
   if trimmed.is_empty() { "Anonymous" } else { trimmed }
