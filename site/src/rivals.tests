@@ -1,6 +1,10 @@
 import test_tabs { css, wait }
-import ./playing { clock, color_of, open_after, open_game, open_with_runs, skate_round }
+import ./draw/routes
+import ./playing {
+  clock, color_of, follow, his_run, link_to, open_after, open_game, open_with_runs, skate_round,
+}
 import ./rules/season { Season }
+import ./rules/vector { Vector }
 import ./wording { seconds }
 
 with test_tabs
@@ -41,6 +45,28 @@ test "the hint draws the head waiter's line, until it's turned off" {
   tab.press("h")
   wait(100ms)
   expect places.map(place => color_of(tab, place)) == bare
+}
+
+test "every dashed line has arrowheads, which point the way that it was skated" {
+  set_time_limit(2m)
+  (line, run) = (each("hint", "yesterday", "challenge"), his_run(0))
+  tab = if line == "yesterday" { open_with_runs([run]) } else { open_game() }
+  if line == "hint" { tab.press("h") }
+  if line == "challenge" { follow(tab, link_to(run, "Al")) }
+  wait(100ms)
+
+  // An arrowhead is wide behind its middle and narrow ahead. A few lie on a sign or another line.
+  heads = routes.arrowheads(run)
+  plain_to_see = heads.count(((place, ahead)) => {
+    wing = place + Vector(-ahead.y, ahead.x) * 0.65
+    color_of(tab, wing - ahead * 0.3).r > color_of(tab, wing + ahead * 1.3).r + 60
+  })
+
+  expect heads.size > 25 and plain_to_see * 4 > heads.size * 3
+  for (place, ahead) in heads {
+    ticks = run.trail.find_where(mark => mark.position() == place) else panic("it's off the line")
+    expect ahead.dot(run.position_at(F64(ticks + 1)) - run.position_at(F64(ticks))) > 0.0
+  }
 }
 
 test "holding H leaves the hint on" {

@@ -9,6 +9,9 @@ pub const day_colors: List<Literal> = [
   "#ffffff", "#c3a6ff", "#5fd4ff", "#4ff0c0", "#b4f25c", "#ffe14d", "#ffa047", "#ff6f9f",
 ]
 
+// This is in cells.
+const arrow_spacing = 18.0
+
 // Every day's route up to a moment of the season, with a spark at the tip of the latest.
 pub fn draw_season(pen: Pen, runs: [Run], days: F64) {
   for day, run in runs {
@@ -27,13 +30,43 @@ pub fn draw(pen: Pen, run: Run, ticks: F64, width: F64, color: Str) {
   line(pen, points(run, ticks), width, color)
 }
 
-// A whole run, in dashes that creep along in its direction as the seconds go by.
+// A whole run, with arrowheads, in dashes that creep along in its direction as the seconds go by.
 pub fn draw_dashed(pen: Pen, run: Run, seconds: F64, color: Str) {
   pen.save()
   pen.set_line_dash([0.9, 1.3])
   pen.line_dash_offset = -seconds * 3.0
   draw(pen, run, F64(run.trail.size), 0.36, color)
   pen.restore()
+
+  pen.fill_style = color
+  pen.begin_path()
+  for (place, ahead) in arrowheads(run) {
+    side = Vector(-ahead.y, ahead.x) * 1.2
+    pen.move_to(place.x + ahead.x * 1.8, place.y + ahead.y * 1.8)
+    for corner in [place - ahead + side, place - ahead * 0.4, place - ahead - side] {
+      pen.line_to(corner.x, corner.y)
+    }
+  }
+
+  pen.fill()
+}
+
+// The place and the direction of each. They go by distance, so they don't pile up at a standstill.
+pub fn arrowheads(run: Run) -> List<(Vector, Vector)> {
+  var found = List<(Vector, Vector)>(), last = run.kitchen.center(), distance = 0.0
+  for mark in run.trail {
+    // A shorter stride has no clear direction.
+    stride = mark.position() - last
+    if stride.length() < 1.0 { continue }
+    last = mark.position()
+    distance += stride.length()
+    if distance >= arrow_spacing {
+      found.push((last, stride.with_length(1.0)))
+      distance = 0.0
+    }
+  }
+
+  found
 }
 
 fn points(run: Run, ticks: F64) -> List<Vector> {
