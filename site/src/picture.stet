@@ -3,6 +3,7 @@ import browser
 import math { pi }
 import ./career
 import ./draw/camera { Camera }
+import ./draw/name_tag
 import ./draw/pen { Color, Pen, disc, ring }
 import ./draw/routes
 import ./draw/signs
@@ -44,6 +45,7 @@ fn draw_morning(pen: Pen, camera: Camera, seconds: F64) {
   pen.global_alpha = 0.6
   waiter.draw(pen, ghost_pose(), waiter.ghostly)
   pen.global_alpha = 1
+  if rivals.challenger is some(name) { name_tag.draw(pen, camera, name, ghost_pose().position) }
   @spray.draw(pen)
   waiter.draw(pen, player_pose(), waiter.livery)
   draw_joystick(pen, camera)

@@ -1,5 +1,5 @@
 import json
-import test_tabs { BrowserTab, css, wait }
+import test_tabs { BrowserTab, TestColor, css, wait }
 import ./playing {
   clock, color_of, copy_challenge, follow, without_site, erase_runs, headline, his_run, key_of,
   link_to, save_the_old_way, on_show, open_after, open_game, skate_quickly, skate_round, times,
@@ -10,6 +10,7 @@ import ./rules/run { Mark }
 import ./rules/sample_runs { every_other, run_taking }
 import ./rules/season { Season }
 import ./rules/shorthand
+import ./rules/vector { Vector }
 
 with test_tabs
 
@@ -49,6 +50,26 @@ test "a link shows its morning's ice and round, and its run is the ghost" {
 
   tab.press("r")
   expect headline(tab) == wandas_headline and tab.address() == wandas_link()
+}
+
+// How many places along a row of the hotel have the color of a name tag's letters.
+fn lettering(tab: BrowserTab, middle: Vector) -> Int {
+  places = List.filled_by(40, i => middle + Vector(F64(i - 20) * 0.2, 0.0))
+  places.count(place => color_of(tab, place) == TestColor { r: 244, g: 239, b: 255, a: 255 })
+}
+
+test "the ghost wears its name clear of the waiter, until the challenge is left" {
+  set_time_limit(2m)
+  (run, above) = (his_run(0), Vector(0.0, -5.8))
+  tab = open_game(address: link_to(run, "Wanda Sharp"))
+  expect lettering(tab, run.kitchen.center() + above) > 5
+  tab.key_down("down")
+  wait(2s)
+  expect lettering(tab, run.position_at(99.0) + above) > 5
+  expect lettering(tab, run.kitchen.center() + above) == 0
+  tab.click("Leave the challenge")
+  wait(100ms)
+  expect lettering(tab, run.kitchen.center() + above) == 0
 }
 
 test "a locked morning is timed and has a winner, but nothing is saved or opened" {

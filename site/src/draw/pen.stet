@@ -6,6 +6,8 @@ import ../rules/vector { Vector }
 
 pub type Pen = CanvasRenderingContext2D
 
+const font = "700 20px system-ui, sans-serif"
+
 pub data Color { red: F64, green: F64, blue: F64 }
 pub Color is vector
 
@@ -79,12 +81,17 @@ pub fn loops_path(loops: [List<Vector>]) -> Path2D {
   path
 }
 
+pub fn text_width(pen: Pen, text: Str, size: F64) -> F64 {
+  pen.font = font
+  pen.measure_text(text).width * size / 20.0
+}
+
 // Centered text. Browsers round tiny fonts badly, so this scales a large one down.
 pub fn write(pen: Pen, text: Str, center: Vector, size: F64, color: Str) {
   pen.save()
   pen.translate(center.x, center.y)
   pen.scale(size / 20.0, size / 20.0)
-  pen.font = "700 20px system-ui, sans-serif"
+  pen.font = font
   pen.text_align = :center
   pen.fill_style = color
   pen.fill_text(text, 0, 7)
