@@ -10,15 +10,19 @@
   padding: 0.5rem 1.25rem;
 }
 
-[role=status] { flex: 1 1 18rem }
+/* A name with a tower of accents mustn't spill over its neighbors. */
+[role=status] { flex: 1 1 18rem; overflow: clip }
 h2 { margin: 0; color: var(--gold); font-size: 1.35rem }
 p { margin: 0.15rem 0 0; color: var(--frost); font-size: 0.92rem; line-height: 1.35 }
 .warning { color: var(--coral); font-weight: 600 }
 .verdict { color: white; font-weight: 700 }
+bdi, .verdict { overflow-wrap: anywhere; white-space: pre-wrap }
 
 @media (max-width: 760px) {
   .caption { min-height: 8.5rem; padding-inline: 1rem }
   h2 { font-size: 1.1rem }
+  .crowded { gap: 0.35rem }
+  .crowded > :global(button) { padding-inline: 0.5rem; font-size: 0.8rem }
 }
 
 @media (max-height: 500px) and (min-aspect-ratio: 3/2) {
@@ -26,4 +30,6 @@ p { margin: 0.15rem 0 0; color: var(--frost); font-size: 0.92rem; line-height: 1
   [role=status] { flex-basis: 100% }
   h2 { font-size: 1.05rem }
   p { font-size: 0.8rem }
+  .crowded { gap: 0.35rem }
+  .crowded > :global(button) { min-height: 2.25rem; padding: 0 0.5rem; font-size: 0.8rem }
 }

@@ -12,7 +12,7 @@ import ./stars { Stars }
 import ./wording { date, seconds, verdict }
 
 pub view Caption() {
-  <div class="caption">
+  <div class="caption" class.crowded={racing.current is not none}>
     <div role="status">
       if racing.is_link_damaged { <p class="warning">"This challenge link is damaged"</p> }
       match game.phase {

@@ -1,5 +1,7 @@
 import test_tabs { BoundingBox, BrowserTab, css, role, wait }
-import ./playing { headline, open_after, pixel_of }
+import ./playing {
+  clock, follow, headline, his_run, link_to, open_after, open_with_runs, pixel_of, skate_quickly,
+}
 import ./rules/season { Season }
 import ./rules/vector { Vector }
 
@@ -81,4 +83,62 @@ test "every control is within reach on a phone on its side" {
   for control in tab.bounding_boxes(css("dialog :is(button, input)")) {
     expect is_inside(control, screen)
   }
+}
+
+// A phone that's upright may be scrolled, but one on its side has all of this in view at once.
+fn expect_challenge_to_fit(tab: BrowserTab, width: Int, height: Int) {
+  tab.resize(width, height)
+  page = BoundingBox {
+    x: 0.0,
+    y: 0.0,
+    width: F64(width),
+    height: F64(if width < height { 9999 } else { height }),
+  }
+
+  expect not tab.overflows_horizontally(css("html, .caption, .caption *, aside, .lead, dt"))
+  parts = tab.bounding_boxes(css("header, canvas, .caption :is(h2, p, button), [role=timer]"))
+  for part in parts {
+    expect is_inside(part, page) and parts.count(it => it.overlaps(part)) == 1
+  }
+
+  figures = tab.bounding_boxes(css("[role=timer], .lead, .targets > div, .ticket"))
+  for figure in figures { expect figures.count(it => it.overlaps(figure)) == 1 }
+  expect tab.is_visible("Leave the challenge") and tab.bounding_box(css("canvas")).height >= 260.0
+}
+
+test "a challenge from the widest name fits a phone either way up, from start to finish" {
+  set_time_limit(10m)
+  tab = open_phone(800, 380, each(0, 5))
+  tab.tap("Sound")
+  follow(tab, link_to(his_run(4), "W".repeat(20)))
+  sizes = [(390, 800), (640, 360), (800, 380)]
+  for (width, height) in sizes { expect_challenge_to_fit(tab, width, height) }
+  skate_quickly(tab, 2, () => {
+    if clock(tab) != "7.00" { return }
+    expect tab.has_text(css(".lead"), "behind WWW")
+    for (width, height) in sizes { expect_challenge_to_fit(tab, width, height) }
+  })
+
+  expect tab.has_text(css(".verdict"), "WWW wins")
+  for (width, height) in sizes { expect_challenge_to_fit(tab, width, height) }
+  tab.tap("Leave the challenge")
+  expect tab.address() == "/?hotel=11"
+}
+
+test "a link can be written and copied on a phone either way up" {
+  set_time_limit(2m)
+  (width, height) = each((390, 800), (640, 360), (800, 380))
+  tab = open_with_runs([his_run(0)], has_touch_screen: true)
+  tab.resize(width, height)
+  tab.tap("Mar 13 35.00")
+  tab.tap("Challenge a friend")
+  tab.type("Your name", "W".repeat(20))
+  tab.tap("Copy link")
+  screen = BoundingBox { x: 0.0, y: 0.0, width: F64(width), height: F64(height) }
+  parts = tab.bounding_boxes(css("dialog :is(h2, p, input, button)"))
+  for part in parts {
+    expect is_inside(part, screen) and parts.count(it => it.overlaps(part)) == 1
+  }
+
+  expect tab.is_visible("Copied.")
 }

@@ -3,7 +3,9 @@
 [role=timer]::after { content: " s"; font-size: 1.25rem; color: var(--frost) }
 .lead { min-height: 1.5em; margin: 0.2rem 0 0.4rem; color: var(--coral); font-weight: 600 }
 .lead.ahead { color: var(--mint) }
-.targets { display: flex; gap: 1.25rem; margin: 0 }
+.targets { display: flex; flex-wrap: wrap; gap: 0.25rem 1.25rem; margin: 0 }
+/* These can hold a challenger's name. */
+.lead, dt { overflow: clip; overflow-wrap: anywhere; white-space: pre-wrap }
 dt { color: var(--frost); font-size: 0.75rem }
 dd { margin: 0; font-weight: 700 }
 
