@@ -1,6 +1,8 @@
 import widgets/shortcuts
+import ./archive
 import ./calendar { Calendar }
 import ./caption { Caption }
+import ./career
 import ./closing { Results }
 import ./game
 import ./hotels { HotelChooser }
@@ -10,6 +12,13 @@ import ./rivals
 import ./sounds { SoundButton }
 import ./steering
 import ./ticket { Stopwatch, Ticket }
+
+// A run is saved only as the player finishes skating, so no link can save one or open a morning.
+claim never uses archive.keep except [career.hand_in]
+claim never uses career.hand_in except [game.advance]
+
+// A locked morning's run is never saved.
+claim before archive.keep(morning, _) { career.is_open(morning.shift.day) returned true }
 
 var listener = shortcuts.Listener()
 
