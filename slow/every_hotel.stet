@@ -1,10 +1,12 @@
 // Has the head waiter skate every round of every hotel. That takes minutes, so the gate leaves it
-// out. Run it after a change to the blueprint, the thaw, the skates or the head waiter:
+// out. Run it after a change to the blueprint, the thaw, the skates, the head waiter or the
+// judging:
 //
 //     stet build slow/every_hotel.stet -o tmp/every_hotel && tmp/every_hotel
 import parallel
 import /site/src/rules/head_waiter
 import /site/src/rules/hotel { Seed }
+import /site/src/rules/judging { judge }
 import /site/src/rules/liveliness { is_lively }
 import /site/src/rules/season { Season }
 import /site/src/rules/surprise { is_charted_as_lively }
@@ -17,9 +19,12 @@ fn faults_of(seed: Seed) -> List<Text> {
   var faults = List<Text>()
   for day in 0..morning_count {
     (morning, place) = (season.morning(day), "Hotel {seed}, day {day}")
-    if head_waiter.skate_round(morning).time() is not some(400..=2500) {
+    run = head_waiter.skate_round(morning)
+    if run.time() is not some(400..=2500) {
       faults.push("{place}: the head waiter doesn't finish in 8 to 50 seconds")
     }
+
+    if judge(run.trail, morning) is none { faults.push("{place}: his run couldn't be sent") }
 
     frozen = morning.round.frozen_in.size
     if (day == 0 and frozen != 1) or (day == last_day and frozen != 0) {
