@@ -59,7 +59,6 @@ fn from_misses(start: Mark, misses: [Int]) -> List<Mark>? {
   if misses.size % 2 != 0 { return none }
   var trail = List<Mark>()
   for i in 0..misses.size / 2 {
-    invariant trail.size == i
     invariant every sent: List<Mark> {
       if describes(misses, start, sent) { trail == sent[..i] }
     }
@@ -92,8 +91,6 @@ fn to_digits(numbers: [Int]) -> List<Digit> {
 
   var digits = List<Digit>()
   for at, number in numbers {
-    invariant numbers_in(digits) == numbers[..at] and unfinished(digits) == 0
-
     for count in 0..number / 3 {
       invariant numbers_in(digits) == numbers[..at] and unfinished(digits) == 3 * count
 
@@ -103,11 +100,7 @@ fn to_digits(numbers: [Int]) -> List<Digit> {
     digits.push(u8(number % 3))
   }
 
-  while digits.size % 4 != 0 {
-    invariant numbers_in(digits) == numbers
-
-    digits.push(3)
-  }
+  while digits.size % 4 != 0 { digits.push(3) }
 
   digits
 }
