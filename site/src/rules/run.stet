@@ -111,6 +111,18 @@ pub fn Run.advance(edit self, mark: Mark) {
   }
 }
 
+// Forgets all but the first ticks, and the deliveries that were made after them.
+pub fn Run.rewind(edit self, ticks: Int) {
+  require 0 <= ticks <= @trail.size
+  claim @shift == old @shift and @kitchen == old @kitchen and @spots == old @spots
+  claim @trail == (old @trail)[..ticks]
+
+  @trail.truncate(ticks)
+  for i in 0..@spots.size {
+    if @served_at[i] is some(served) and served > ticks { @served_at[i] = none }
+  }
+}
+
 // The referee follows a trail until the run is over, and ignores the rest.
 pub fn replay(trail: [Mark], morning: Morning) -> Run {
   claim result.is_of(morning) and result.trail.is_prefix_of(trail)
