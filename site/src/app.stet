@@ -27,6 +27,7 @@ fn press(key: KeyEvent) {
   match shortcut_for(key, edit @listener) {
     some(:start_over) => game.start_over()
     some(:pause) => game.pause()
+    some(:take_back) => game.take_back()
     some(:hint) => rivals.toggle_hint()
     none => steering.press(key, game.phase == :skating)
   }

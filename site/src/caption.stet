@@ -108,6 +108,7 @@ view Outcome() {
     stars = rating.stars(ticks, rivals.head_waiters_run)
     <h2>"Served in {seconds(ticks)} s " <Stars count={stars}/></h2>
     if racing.current is some(rival) { <p class="verdict">{verdict(ticks, rival)}</p> }
+    if game.lap.penalty_seconds > 0 { <p>"Includes {game.lap.penalty_seconds} s of penalties"</p> }
     <p>{review(stars)}</p>
   } else {
     <h2>"Breakfast has gone cold"</h2>

@@ -130,6 +130,14 @@ pub fn pause() {
   if @phase == :skating { @phase = :paused }
 }
 
+pub fn take_back() {
+  if @phase is not :skating | :paused or not @lap.take_back() { return }
+  pause()
+
+  // The penalty can use up the last of the three minutes.
+  if @lap.run.is_over() { @phase = :over }
+}
+
 pub fn start_over() {
   steering.let_go()
   @lap = Attempt(@morning)

@@ -3,11 +3,12 @@ import unicode
 import widgets/shortcuts { Command, Listener }
 import ./steering
 
-pub type Shortcut = start_over | pause | hint
+pub type Shortcut = start_over | pause | take_back | hint
 
 pub const commands = [
   Command { id: Shortcut.start_over, label: "Start over", keys: "r" },
   Command { id: Shortcut.pause, label: "Pause", keys: "p" },
+  Command { id: Shortcut.take_back, label: "Back 2 s", keys: "b" },
   Command { id: Shortcut.hint, label: "Head waiter’s line", keys: "h" },
 ]
 

@@ -29,11 +29,13 @@ test "a shortcut acts once, however long its key is held" {
 test "the shortcuts work on a Russian keyboard" {
   expect shortcut_at("KeyR", "к") == :start_over and shortcut_at("KeyP", "з") == :pause
   expect shortcut_at("KeyH", "р") == :hint and shortcut_at("KeyS", "ы") is none
+  expect shortcut_at("KeyB", "и") == :take_back
 }
 
 const shortcut_places = [
   ("KeyR", Shortcut.start_over),
   ("KeyP", Shortcut.pause),
+  ("KeyB", Shortcut.take_back),
   ("KeyH", Shortcut.hint),
 ]
 

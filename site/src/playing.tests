@@ -148,16 +148,50 @@ const quick_round = [
 // Skates Mar 17 by the keyboard in 24.66, after standing on the brake for some whole seconds.
 // `on_the_way` is called after each tenth of a second.
 pub fn skate_quickly(tab: BrowserTab, seconds_late: Int, on_the_way: fn()) {
+  skate_digits(tab, "e".repeat(10 * seconds_late) + quick_round.join(""), on_the_way)
+}
+
+// Steers as the quick round does between two of its moments, which are in tenths of a second.
+pub fn skate_stretch(tab: BrowserTab, from: Int, to: Int = 247) {
+  skate_digits(tab, quick_round.join("")[from..to], () => {})
+}
+
+fn skate_digits(tab: BrowserTab, digits: Str, on_the_way: fn()) {
   var player = Player(Season(11).morning(4))
-  for digit in ("e".repeat(10 * seconds_late) + quick_round.join("")).chars {
-    number = digit.to_digit(16) else panic("it's a hex digit")
-    exact = Vector.at_angle(F64(number) * pi / 4.0)
-    player.hold(tab, keys_for(Vector(exact.x.round(), exact.y.round()), number >= 8))
+  for digit in digits.chars {
+    (way, is_braking) = read_digit(digit)
+    player.hold(tab, keys_for(way, is_braking))
     wait(100ms)
     on_the_way()
   }
 
   player.hold(tab, [])
+}
+
+fn read_digit(digit: Char) -> (Vector, Bool) {
+  number = digit.to_digit(16) else panic("it's a hex digit")
+  exact = Vector.at_angle(F64(number) * pi / 4.0)
+  (Vector(exact.x.round() + 0.0, exact.y.round() + 0.0), number >= 8)
+}
+
+// Where the quick round is after some tenths of a second.
+pub fn quick_place(tenths: Int) -> Vector {
+  morning = Season(11).morning(4)
+  var lap = Attempt(morning)
+  for digit in quick_round.join("")[..tenths].chars {
+    (way, is_braking) = read_digit(digit)
+    for _ in 0..5 { lap.advance(Controls { aim: way.angle(), is_braking }, morning) }
+  }
+
+  lap.skater.position
+}
+
+pub const waiters_hair = TestColor { r: 58, g: 36, b: 24, a: 255 }
+
+// Silence and a small canvas make a whole round quicker to test.
+pub fn prepare_to_skate(tab: BrowserTab) {
+  tab.click("Sound")
+  tab.resize(320, 300)
 }
 
 pub fn key_of(morning: Morning, run: Run) -> Text {

@@ -2,7 +2,7 @@ import json
 import test_tabs { BrowserTab, TestColor, css, wait }
 import ./playing {
   clock, color_of, copy_challenge, follow, without_site, erase_runs, headline, his_run, key_of,
-  link_to, save_the_old_way, on_show, open_after, open_game, skate_quickly, skate_round, times,
+  link_to, save_the_old_way, on_show, open_after, open_game, prepare_to_skate, skate_quickly, skate_round, times,
   wandas_headline, wandas_link,
 }
 import ./rules/logbook { Logbook }
@@ -25,12 +25,6 @@ fn warnings(tab: BrowserTab) -> List<Text> { tab.texts(css(".warning")) }
 fn targets(tab: BrowserTab) -> List<Text> { tab.texts(css(".targets div")) }
 
 fn outcome(tab: BrowserTab) -> Text { tab.texts(css(".caption h2, .verdict, .lead")).join(" / ") }
-
-// Silence and a small canvas make a whole round quicker to test.
-fn prepare_to_skate(tab: BrowserTab) {
-  tab.click("Sound")
-  tab.resize(320, 300)
-}
 
 test "a link shows its morning's ice and round, and its run is the ghost" {
   set_time_limit(5m)

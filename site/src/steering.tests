@@ -1,6 +1,6 @@
 import math { pi }
-import test_tabs { BrowserTab, TestColor, becomes_true, css, role, wait }
-import ./playing { Player, clock, color_of, headline, open_after, open_game, pixel_of }
+import test_tabs { BrowserTab, becomes_true, css, role, wait }
+import ./playing { Player, clock, color_of, headline, open_after, open_game, pixel_of, waiters_hair }
 import ./rules/attempt { Attempt }
 import ./rules/season { Morning, Season }
 
@@ -56,8 +56,6 @@ test "braking out of a pause doesn't press the morning's button again" {
   wait(500ms)
   expect clock(tab) == "2.00"
 }
-
-const waiters_hair = TestColor { r: 58, g: 36, b: 24, a: 255 }
 
 // Skates for half a second in the tab, and in a copy of its run.
 fn skate_along(edit lap: Attempt, morning: Morning, controls: Controls) {

@@ -1,0 +1,155 @@
+// These are all at hotel 11, on Mar 17.
+import test_tabs { BrowserTab, css, wait }
+import ./playing {
+  clock, color_of, copy_challenge, follow, headline, his_run, open_after, open_game,
+  prepare_to_skate, quick_place, skate_stretch, times, waiters_hair, wandas_link, without_site,
+}
+
+with test_tabs
+
+fn open_mar_17() -> BrowserTab { open_after(List.filled(4, 100)) }
+
+fn is_waiter_at(tab: BrowserTab, tenths: Int) -> Bool {
+  wait(100ms)
+  color_of(tab, quick_place(tenths)) == waiters_hair
+}
+
+fn penalties(tab: BrowserTab) -> List<Text> {
+  tab.texts(css(".caption p")).filter(line => line.contains("penalties"))
+}
+
+test "B takes the waiter and the tracks back two seconds, and the game waits" {
+  set_time_limit(2m)
+  tab = open_mar_17()
+  tab.set_reduced_motion(true)  // This stops yesterday's dashes from creeping.
+  wait(100ms)
+  places = [5, 17, 20].map(quick_place)
+  bare = places.map(place => color_of(tab, place))
+  skate_stretch(tab, 0, to: 30)
+  for i, place in places { expect color_of(tab, place) != bare[i] }
+
+  tab.key_down("up")
+  tab.press("b")
+  tab.key_repeat("up")
+  for delay in [0s, 10s] {
+    wait(delay)
+    expect is_waiter_at(tab, 10) and clock(tab) == "2.00" and headline(tab) == "Paused"
+    expect places[1..].map(place => color_of(tab, place)) == bare[1..]
+    expect color_of(tab, places[0]) != bare[0]
+  }
+}
+
+test "a run with a penalty is timed, saved and sent like any other" {
+  set_time_limit(5m)
+  tab = open_mar_17()
+  prepare_to_skate(tab)
+  skate_stretch(tab, 0, to: 30)
+  tab.press("b")
+  skate_stretch(tab, 10)
+  expect tab.texts(css(".ticket i"))[0] == "5.40"
+  expect headline(tab) == "Served in 25.66 s ★★★"
+  expect penalties(tab) == ["Includes 1 s of penalties"]
+
+  link = without_site(copy_challenge(tab, "Al"))
+  tab.reload()
+  expect times(tab)[4] == "25.66"
+  follow(tab, link)
+  expect headline(tab) == "Al challenges you: 25.66 s on Mar 17"
+}
+
+test "each press costs a second, until the waiter is back at the start" {
+  set_time_limit(5m)
+  tab = open_mar_17()
+  skate_stretch(tab, 0, to: 42)
+  for (shown, tenths) in [("3.20", 22), ("2.20", 2), ("3.00", 0), ("3.00", 0)] {
+    tab.press("b")
+    expect is_waiter_at(tab, tenths) and clock(tab) == shown
+  }
+
+  prepare_to_skate(tab)
+  skate_stretch(tab, 0)
+  expect headline(tab) == "Served in 27.66 s ★★☆"
+  expect penalties(tab) == ["Includes 3 s of penalties"]
+}
+
+test "a second take-back skips over the first one's penalty" {
+  set_time_limit(2m)
+  tab = open_mar_17()
+  skate_stretch(tab, 0, to: 30)
+  tab.press("b")
+  skate_stretch(tab, 10, to: 25)
+  expect clock(tab) == "3.50"
+  tab.press("b")
+  expect is_waiter_at(tab, 5) and clock(tab) == "2.50"
+}
+
+test "holding B in a pause is one press, and starting over clears the penalty" {
+  set_time_limit(5m)
+  tab = open_mar_17()
+  prepare_to_skate(tab)
+  skate_stretch(tab, 0, to: 30)
+  tab.press("p")
+  tab.key_down("b")
+  for _ in 0..10 {
+    wait(100ms)
+    tab.key_repeat("b")
+  }
+
+  tab.key_up("b")
+  expect clock(tab) == "2.00" and headline(tab) == "Paused"
+  tab.press("r")
+  expect clock(tab) == "0.00"
+  skate_stretch(tab, 0)
+  expect headline(tab) == "Served in 24.66 s ★★★" and penalties(tab).is_empty()
+  expect_nothing_to_take_back(tab)
+
+  tab.click("Challenge a friend")
+  for key in ["shift+b", "o", "b"] { tab.press_in("Your name", key) }
+  expect tab.value("Your name") == "Bob" and clock(tab) == "24.66"
+}
+
+fn expect_nothing_to_take_back(tab: BrowserTab) {
+  before = tab.screen()
+  tab.press("b")
+  wait(100ms)
+  expect tab.screen() == before
+}
+
+test "B is listed with the other keys, and does nothing before a run" {
+  tab = open_mar_17()
+  expect tab.texts(css(".keys dt")).has("Back 2 s")
+  expect_nothing_to_take_back(tab)
+}
+
+test "a challenger's ghost keeps to the clock, and the gaps include the penalty" {
+  set_time_limit(5m)
+  tab = open_game(address: wandas_link())
+  place = his_run(4).position_at(99.0)
+  skate_stretch(tab, 0, to: 30)
+  expect color_of(tab, place).r < 180
+  tab.press("b")
+  wait(100ms)
+  expect color_of(tab, place).r > 180
+
+  prepare_to_skate(tab)
+  skate_stretch(tab, 10, to: 44)
+  expect tab.texts(css(".lead")) == ["1.50 s behind Wanda Sharp"]
+  skate_stretch(tab, 44)
+  expect tab.texts(css(".verdict")) == ["A dead heat"]
+  expect penalties(tab) == ["Includes 1 s of penalties"]
+}
+
+test "a penalty that reaches three minutes ends the run at once" {
+  set_time_limit(5m)
+  tab = open_mar_17()
+  prepare_to_skate(tab)
+  for _ in 0..180 {
+    tab.key_down("up")
+    wait(100ms)
+    tab.key_up("up")
+    tab.press("b")
+  }
+
+  expect clock(tab) == "180.00" and headline(tab) == "Breakfast has gone cold"
+  expect times(tab).size == 4
+}
