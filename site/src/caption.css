@@ -15,12 +15,15 @@
 h2 { margin: 0; color: var(--gold); font-size: 1.35rem }
 p { margin: 0.15rem 0 0; color: var(--frost); font-size: 0.92rem; line-height: 1.35 }
 .warning { color: var(--coral); font-weight: 600 }
+.spacer { visibility: hidden }
 .verdict { color: white; font-weight: 700 }
 bdi, .verdict { overflow-wrap: anywhere; white-space: pre-wrap }
 
 @media (max-width: 760px) {
   .caption { min-height: 8.5rem; padding-inline: 1rem }
   h2 { font-size: 1.1rem }
+  /* The buttons below this stay still as a run is paused. */
+  .advice { min-height: 2lh }
   .crowded { gap: 0.35rem }
   .crowded > :global(button) { padding-inline: 0.5rem; font-size: 0.8rem }
 }
@@ -30,6 +33,7 @@ bdi, .verdict { overflow-wrap: anywhere; white-space: pre-wrap }
   [role=status] { flex-basis: 100% }
   h2 { font-size: 1.05rem }
   p { font-size: 0.8rem }
+  .advice { min-height: 2lh }
   .crowded { gap: 0.35rem }
   .crowded > :global(button) { min-height: 2.25rem; padding: 0 0.5rem; font-size: 0.8rem }
 }

@@ -27,7 +27,7 @@ pub view Caption() {
         :skating => <Progress/>
         :paused => {
           <h2>"Paused"</h2>
-          <p>"Steer to carry on."</p>
+          <p class="advice">"Steer to carry on."</p>
         }
         :over => <Outcome/>
         :closed => {
@@ -51,6 +51,10 @@ pub view Caption() {
 
 view Buttons() {
   if game.phase == :skating { <button on.click={game.pause()}>"Pause"</button> }
+
+  // Pause keeps its place, or a second tap on "Back 2 s" could land on "Start over".
+  if game.phase == :paused { <button class="spacer" disabled>"Pause"</button> }
+  if game.phase is :skating | :paused { <button on.click={take_back()}>"Back 2 s"</button> }
   if game.phase is :skating | :paused | :over {
     <button on.click={game.start_over()}>"Start over"</button>
   }
@@ -67,11 +71,20 @@ view Buttons() {
   }
 }
 
+// If the button kept the focus, the brake could press it again.
+fn take_back() {
+  game.take_back()
+  Window.focus("game")
+}
+
 view Invitation(rival: Challenge) {
   <h2>
     <bdi>{rival.sender()}</bdi>" challenges you: {seconds(rival.ticks())} s on {date(game.day)}"
   </h2>
-  <p>"Skate to every gold room, in any order, and back to the kitchen before their ghost."</p>
+  <p>
+    "You’re the waiter in red. "
+    "Skate to every gold room, in any order, and back to the kitchen before their ghost."
+  </p>
 }
 
 view Welcome() {
@@ -100,7 +113,7 @@ view Progress() {
   <h2>
     if @left == 0 { "Back to the kitchen!" } else { "{@left.with_noun("room", "rooms")} to go" }
   </h2>
-  <p>"Brake to turn tightly. Walls and puddles cost you speed."</p>
+  <p class="advice">"Brake to turn tightly. Walls and puddles cost you speed."</p>
 }
 
 view Outcome() {

@@ -1,6 +1,7 @@
 import test_tabs { BoundingBox, BrowserTab, css, role, wait }
 import ./playing {
   clock, follow, headline, his_run, link_to, open_after, open_with_runs, pixel_of, skate_quickly,
+  skate_stretch,
 }
 import ./rules/season { Season }
 import ./rules/vector { Vector }
@@ -39,7 +40,7 @@ fn expect_room_to_skate(width: Int, height: Int, mornings_served: Int, progress:
   tab.key_down("up")
   wait(500ms)
   expect headline(tab) == progress and tab.bounding_box(css("canvas")) == rink
-  for target in [role(:timer), css(".caption h2"), "Pause", "Start over"] {
+  for target in [role(:timer), css(".caption h2"), "Pause", "Back 2 s", "Start over"] {
     expect is_inside(tab.bounding_box(target), screen)
   }
 }
@@ -123,6 +124,40 @@ test "a challenge from the widest name fits a phone either way up, from start to
   for (width, height) in sizes { expect_challenge_to_fit(tab, width, height) }
   tab.tap("Leave the challenge")
   expect tab.address() == "/?hotel=11"
+}
+
+test "Back 2 s is in view on a phone either way up, and a second tap finds it in the same place" {
+  set_time_limit(5m)
+  (is_challenge, (width, height)) = (each(true, false), each((390, 800), (800, 380)))
+  tab = open_phone(width, height, 4)
+  if is_challenge { follow(tab, link_to(his_run(4), "W".repeat(20))) }
+  screen = BoundingBox { x: 0.0, y: 0.0, width: F64(width), height: F64(height) }
+  skate_stretch(tab, 0, to: 30)
+  button = tab.bounding_box("Back 2 s")
+  for shown in ["3.00", "2.00"] {
+    expect clock(tab) == shown and tab.bounding_box("Back 2 s") == button
+    expect is_inside(button, screen) and is_inside(tab.bounding_box(role(:timer)), screen)
+    if is_challenge { expect_challenge_to_fit(tab, width, height) }
+    tab.tap("Back 2 s")
+    wait(500ms)
+  }
+}
+
+test "a finish with penalties fits a phone either way up, in a challenge from the widest name" {
+  set_time_limit(10m)
+  tab = open_phone(640, 360, each(0, 5))
+  tab.tap("Sound")
+  follow(tab, link_to(his_run(4), "W".repeat(20)))
+  for _ in 0..2 {
+    skate_stretch(tab, 0, to: 1)
+    tab.tap("Back 2 s")
+  }
+
+  skate_stretch(tab, 0)
+  expect tab.has_text(css(".verdict"), "WWW wins") and tab.is_visible("Includes 2 s of penalties")
+  for (width, height) in [(390, 800), (800, 380), (640, 360)] {
+    expect_challenge_to_fit(tab, width, height)
+  }
 }
 
 test "a link can be written and copied on a phone either way up" {

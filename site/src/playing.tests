@@ -180,7 +180,9 @@ pub fn quick_place(tenths: Int) -> Vector {
   var lap = Attempt(morning)
   for digit in quick_round.join("")[..tenths].chars {
     (way, is_braking) = read_digit(digit)
-    for _ in 0..5 { lap.advance(Controls { aim: way.angle(), is_braking }, morning) }
+    for _ in 0..5 {
+      lap.advance(Controls { aim: way.angle(), is_braking }, morning)
+    }
   }
 
   lap.skater.position

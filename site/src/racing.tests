@@ -2,8 +2,8 @@ import json
 import test_tabs { BrowserTab, TestColor, css, wait }
 import ./playing {
   clock, color_of, copy_challenge, follow, without_site, erase_runs, headline, his_run, key_of,
-  link_to, save_the_old_way, on_show, open_after, open_game, prepare_to_skate, skate_quickly, skate_round, times,
-  wandas_headline, wandas_link,
+  link_to, save_the_old_way, on_show, open_after, open_game, prepare_to_skate, skate_quickly,
+  skate_round, times, wandas_headline, wandas_link,
 }
 import ./rules/logbook { Logbook }
 import ./rules/run { Mark }

@@ -1,5 +1,5 @@
 // These are all at hotel 11, on Mar 17.
-import test_tabs { BrowserTab, css, wait }
+import test_tabs { BrowserTab, css, role, wait }
 import ./playing {
   clock, color_of, copy_challenge, follow, headline, his_run, open_after, open_game,
   prepare_to_skate, quick_place, skate_stretch, times, waiters_hair, wandas_link, without_site,
@@ -112,7 +112,7 @@ fn expect_nothing_to_take_back(tab: BrowserTab) {
   before = tab.screen()
   tab.press("b")
   wait(100ms)
-  expect tab.screen() == before
+  expect tab.screen() == before and not tab.is_visible(role(:button, "Back 2 s"))
 }
 
 test "B is listed with the other keys, and does nothing before a run" {
@@ -121,9 +121,24 @@ test "B is listed with the other keys, and does nothing before a run" {
   expect_nothing_to_take_back(tab)
 }
 
+test "the button takes back once, even if the brake is held over the click or tapped after it" {
+  set_time_limit(2m)
+  tab = open_mar_17()
+  prepare_to_skate(tab)
+  skate_stretch(tab, 0, to: 30)
+  tab.key_down("space")
+  tab.click(role(:button, "Back 2 s"))
+  tab.key_repeat("space")
+  tab.key_up("space")
+  tab.press("space")
+  wait(200ms)
+  expect clock(tab) == "2.00" and headline(tab) == "Paused"
+}
+
 test "a challenger's ghost keeps to the clock, and the gaps include the penalty" {
   set_time_limit(5m)
   tab = open_game(address: wandas_link())
+  expect tab.has_text(css(".caption"), "You’re the waiter in red")
   place = his_run(4).position_at(99.0)
   skate_stretch(tab, 0, to: 30)
   expect color_of(tab, place).r < 180
