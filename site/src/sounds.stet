@@ -13,6 +13,9 @@ data Speaker { context: AudioContext, hiss: GainNode, tone: BiquadFilterNode }
 live is_on = storage.slot("sound", true)
 live served_count = game.lap.run.deliveries().size
 
+// A take-back can lower the count, and that rings no bell.
+var rung_count = 0
+
 // A browser allows sound only after a click or a key press, so this is made as the first run
 // starts.
 var speaker: Speaker? = none
@@ -51,7 +54,11 @@ task follow_blades {
 task ring_for_delivery {
   restart on @served_count
 
-  if notes.get(@served_count - 1) is some(note) { ring_bell(note, 0.0) }
+  if @served_count > @rung_count and notes.get(@served_count - 1) is some(note) {
+    ring_bell(note, 0.0)
+  }
+
+  @rung_count = @served_count
 }
 
 task ring_for_finish {

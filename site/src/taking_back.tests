@@ -83,6 +83,18 @@ test "a second take-back skips over the first one's penalty" {
   expect is_waiter_at(tab, 5) and clock(tab) == "2.50"
 }
 
+test "a delivery that's taken back returns to the ticket, and an earlier one keeps its time" {
+  set_time_limit(2m)
+  tab = open_mar_17()
+  prepare_to_skate(tab)
+  skate_stretch(tab, 0, to: 80)
+  expect tab.texts(css(".ticket i")) == ["4.40", "7.06"]
+  tab.press("b")
+  expect tab.texts(css(".ticket i")) == ["4.40"]
+  skate_stretch(tab, 60, to: 80)
+  expect tab.texts(css(".ticket i")) == ["4.40", "8.06"] and headline(tab) == "4 rooms to go"
+}
+
 test "holding B in a pause is one press, and starting over clears the penalty" {
   set_time_limit(5m)
   tab = open_mar_17()
