@@ -73,10 +73,9 @@ fn draw_lines(pen: Pen, seconds: F64) {
 
 fn ghost_pose() -> Pose {
   ticks = min(game.shown_ticks, F64(rivals.ghost.trail.size))
-  motion = rivals.ghost.position_at(ticks + 5.0) - rivals.ghost.position_at(ticks - 2.0)
   Pose {
     position: rivals.ghost.position_at(ticks),
-    heading: motion.angle(),
+    heading: rivals.ghost.heading_at(ticks),
     stride: (ticks / 5.0).sin(),
   }
 }

@@ -139,6 +139,16 @@ pub fn Run.position_at(self, ticks: F64) -> Vector {
   @position_after(whole).toward(@position_after(whole + 1), ticks - ticks.floor())
 }
 
+// The way that the waiter was going. One who stands still, as for a penalty, faces the way that
+// they came.
+pub fn Run.heading_at(self, ticks: F64) -> F64 {
+  ahead = @position_at(ticks + 5.0)
+  var earlier = ticks - 2.0
+  while earlier > 0.0 and @position_at(earlier) == ahead { earlier -= 1.0 }
+
+  (ahead - @position_at(earlier)).angle()
+}
+
 fn Run.position_after(self, ticks: Int) -> Vector {
   known = min(ticks, @trail.size)
   if known <= 0 { @kitchen.center() } else { @trail[known - 1].position() }

@@ -1,3 +1,4 @@
+import math { pi }
 import ./sample_runs { run_through }
 
 test "a time needs every delivery, and then the kitchen" {
@@ -27,4 +28,9 @@ test "a run can finish on the last tick of three minutes, but not after it" {
 test "a replay starts in the kitchen, moves between ticks, and rests at its end" {
   run = run_through([20.0, 40.0])
   expect [-3.5, 0.5, 1.25, 99.5].map(ticks => run.position_at(ticks).x) == [10.0, 15.0, 25.0, 40.0]
+}
+
+test "a replay that stands still faces the way that it came, until it sets off again" {
+  run = run_through([20.0, 19.0] + List.filled(50, 18.0) + [19.0, 20.0])
+  expect [5.0, 25.5, 47.0, 48.0].map(ticks => run.heading_at(ticks)) == [pi, pi, pi, 0.0]
 }
