@@ -1,5 +1,5 @@
 // One try at a morning's round: a skater, and the referee who watches them.
-import ./field { Cell, is_on_grid }
+import ./field { is_on_grid }
 import ./round { Round }
 import ./run { Mark, Run, completes }
 import ./season { Morning }
@@ -151,18 +151,7 @@ fn stand_still(edit run: Run, position: Vector, until: Int) {
       run.trail.size == min(clock, 180 * 50) and not completes(run.trail, run.spots, run.kitchen)
     }
 
-    proof standing_serves_nobody(run.trail, Mark.at(position), run.spots, run.kitchen)
     run.advance(Mark.at(position))
-  }
-}
-
-proof fn standing_serves_nobody(trail: [Mark], here: Mark, spots: [Cell], kitchen: Cell) {
-  claim if trail.last() == here and completes(trail + [here], spots, kitchen) {
-    completes(trail, spots, kitchen)
-  }
-
-  claim if trail.is_empty() {
-    completes(trail + [here], spots, kitchen) == completes([here], spots, kitchen)
   }
 }
 
