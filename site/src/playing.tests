@@ -123,6 +123,16 @@ fn Player.hold(edit self, tab: BrowserTab, keys: [Text]) {
   @held = keys
 }
 
+// Holds one way's keys for some tenths of a second. The way is in eighths of a turn from the east.
+pub fn Player.push(edit self, tab: BrowserTab, eighths: Int, tenths: Int) {
+  way = way_of(eighths)
+  @hold(tab, keys_for(way, false))
+  wait(100ms * tenths)
+  for _ in 0..5 * tenths {
+    @lap.advance(Controls { aim: way.angle() }, @morning)
+  }
+}
+
 // Skates a whole round by the keyboard, and returns the player's copy of the run. The first keys
 // are held for an extra `head_start`, which has to be less than a tick.
 pub fn skate_round(tab: BrowserTab, morning: Morning, head_start: Duration = 0ms) -> Run {
@@ -170,8 +180,12 @@ fn skate_digits(tab: BrowserTab, digits: Str, on_the_way: fn()) {
 
 fn read_digit(digit: Char) -> (Vector, Bool) {
   number = digit.to_digit(16) else panic("it's a hex digit")
-  exact = Vector.at_angle(F64(number) * pi / 4.0)
-  (Vector(exact.x.round() + 0.0, exact.y.round() + 0.0), number >= 8)
+  (way_of(number), number >= 8)
+}
+
+fn way_of(eighths: Int) -> Vector {
+  exact = Vector.at_angle(F64(eighths) * pi / 4.0)
+  Vector(exact.x.round() + 0.0, exact.y.round() + 0.0)
 }
 
 // Where the quick round is after some tenths of a second.

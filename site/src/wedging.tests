@@ -1,0 +1,49 @@
+import json
+import math { pi }
+import test_tabs { wait }
+import ./playing {
+  Player, clock, copy_challenge, follow, headline, open_game, prepare_to_skate, without_site,
+}
+import ./rules/logbook { Logbook }
+import ./rules/sample_runs { run_taking }
+import ./rules/season { Season }
+import ./rules/skater { Controls }
+import ./wording { seconds }
+
+with test_tabs
+
+// Whether three seconds of holding one way would take the player three cells from here.
+fn leads_out(player: Player, eighths: Int) -> Bool {
+  var lap = copy player.lap
+  for _ in 0..150 {
+    lap.advance(Controls { aim: F64(eighths) * pi / 4.0 }, player.morning)
+  }
+
+  lap.skater.position.distance_to(player.lap.skater.position) >= 3.0
+}
+
+test "a waiter who skates in behind a stove on Mar 16 gets out, finishes, and can send the run" {
+  set_time_limit(5m)
+  (seed, moves) = each((542, [(1, 7), (6, 11)]), (773, [(7, 7), (2, 13)]), (82, [(1, 6), (7, 11)]))
+  season = Season(seed)
+  var book = Logbook {}
+  for day in 0..3 {
+    book.offer(season.morning(day), run_taking(100, season.morning(day)))
+  }
+
+  tab = open_game(address: "/?hotel={seed}", saved: json.encode(book))
+  prepare_to_skate(tab)
+  var player = Player(season.morning(3))
+  for (eighths, tenths) in moves { player.push(tab, eighths, tenths) }
+  way_out = List.filled_by(8, i => i).first_where(eighths => leads_out(player, eighths))
+  player.push(tab, way_out else panic("no way leads out"), 30)
+  while not player.lap.run.is_over() {
+    player.steer(tab)
+    wait(100ms)
+  }
+
+  time = seconds(player.lap.run.time() else panic("the round wasn't finished"))
+  expect clock(tab) == time and headline(tab).starts_with("Served in {time} s")
+  follow(tab, without_site(copy_challenge(tab, "Al")))
+  expect headline(tab) == "Al challenges you: {time} s on Mar 16"
+}
