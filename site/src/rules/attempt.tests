@@ -1,6 +1,10 @@
+import math
 import random
+import ./field { Cell }
 import ./head_waiter { Pilot }
 import ./judging { judge }
+import ./outline
+import ./pathfinding { Survey }
 import ./season { Season }
 import ./thaw { Day }
 import ./hotel
@@ -98,4 +102,87 @@ test "a run with take-backs is the skating that's left plus a second for each, a
   expect lap.run.time() == plain.run.time().map(ticks => ticks + 50 * presses)
   expect lap.run.deliveries().map(it => it.stop) == plain.run.deliveries().map(it => it.stop)
   if lap.run.time() is not none { expect judge(lap.run.trail, morning) == lap.run }
+}
+
+fn has_room(morning: Morning, place: Vector, room: F64) -> Bool {
+  not morning.round.obstacles.covers(place)
+    and outline.nearest(morning.round.obstacles, place, room) is none
+    and hotel.rink.depth_at(place.x, place.y) >= room
+}
+
+// A gap that's about as wide as a skater. `along` points through it.
+data Gap { middle: Vector, along: Vector }
+
+fn tight_gaps(morning: Morning) -> List<Gap> {
+  var gaps = List<Gap>()
+  for index, depth in morning.round.obstacles.depths {
+    if not (-2500 < depth < -500) { continue }
+    place = Cell.at_index(index).center()
+    wall = outline.nearest(morning.round.obstacles, place, 2.0) else continue
+    across = (place - wall).with_length(1.0)
+    gap = Gap { middle: wall + across * 1.5, along: Vector(-across.y, across.x) }
+    is_tight =
+      has_room(morning, gap.middle, 1.45) and not has_room(morning, wall + across * 1.7, 1.42)
+    if is_tight and [-1.5, 1.5].all(on => has_room(morning, gap.middle + gap.along * on, 1.2)) {
+      gaps.push(gap)
+    }
+  }
+
+  gaps
+}
+
+// Holds an aim, and checks that every step could be sent and is too short to cross a wall.
+fn hold(edit lap: Attempt, morning: Morning, aim: F64, ticks: Int) {
+  for _ in 0..ticks {
+    start = lap.skater.position
+    lap.advance(Controls { aim }, morning)
+    expect has_room(morning, lap.skater.position, 1.5)
+    expect start.distance_to(lap.skater.position) <= 2.0
+  }
+}
+
+// Whether holding the keys' eight directions in some order leads to a wide route from the kitchen.
+// Each has three seconds to gain three cells, since a player would give up on one that didn't.
+fn keys_lead_home(lap: Attempt, morning: Morning, home: Survey, turns: Int) -> Bool {
+  for eighths in 0..8 {
+    var onward = copy lap
+    for _ in 0..15 {
+      hold(edit onward, morning, F64(eighths) * math.pi / 4.0, 10)
+      if home.route_to(Cell.nearest(onward.skater.position)) is not none { return true }
+    }
+
+    has_gained = onward.skater.position.distance_to(lap.skater.position) >= 3.0
+    if turns > 1 and has_gained and keys_lead_home(onward, morning, home, turns - 1) { return true }
+  }
+
+  false
+}
+
+test "wherever a charge at a tight gap ends, the keys lead back to the kitchen" {
+  set_time_limit(5m)
+  seed = each(1..=60)
+  season = Season(seed)
+  var rng = random.new(seed)
+  for morning in List.filled_by(8, day => season.morning(day)) {
+    home = morning.terrain.survey(morning.round.kitchen)
+    for gap in tight_gaps(morning) {
+      for _ in 0..100 {
+        run_up = gap.along * (if rng.chance(0.5) { 5.0 } else { -5.0 })
+        start = Cell.nearest(gap.middle + run_up + Vector.at_angle(rng.float() * 7.0) * 2.0)
+        if home.route_to(start) is none { continue }
+        heading = (gap.middle - start.center()).angle() + rng.float() * 0.4 - 0.2
+        velocity = Vector.at_angle(heading) * (rng.float() * 38.0)
+        var lap = Attempt {
+          skater: Skater { position: start.center(), heading, velocity },
+          run: Run(morning.shift, start, morning.round.spots()),
+          penalty_seconds: 0,
+          history: [],
+        }
+
+        hold(edit lap, morning, heading, 5 + rng.below(30))
+        while lap.skater.speed() > 0.0 { lap.advance(Controls { is_braking: true }, morning) }
+        expect keys_lead_home(lap, morning, home, 3)
+      }
+    }
+  }
 }
