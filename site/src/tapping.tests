@@ -1,11 +1,12 @@
 // The buttons under the hotel, for a player with two thumbs.
 import test_tabs { BrowserTab, css, role, wait }
-import ./playing { clock, headline, open_after }
+import ./game { Phase }
+import ./playing { clock, follow, headline, open_after, wandas_link }
 
 with test_tabs
 
-fn open_phone() -> BrowserTab {
-  tab = open_after(List.filled(4, 100), has_touch_screen: true)
+fn open_phone(mornings_served: Int) -> BrowserTab {
+  tab = open_after(List.filled(mornings_served, 100), has_touch_screen: true)
   tab.resize(390, 800)
   wait(100ms)
   tab
@@ -27,7 +28,7 @@ test "a second thumb works a button, and the first has to slide afresh" {
   (label, shown, onward) =
     each(("Back 2 s", "2.00", "2.50"), ("Pause", "3.00", "3.50"), ("Start over", "0.00", "0.50"))
 
-  tab = open_phone()
+  tab = open_phone(4)
   slide(tab)
   wait(3s)
   tap_with_thumb(tab, label)
@@ -42,4 +43,75 @@ test "a second thumb works a button, and the first has to slide afresh" {
   slide(tab)
   wait(500ms)
   expect clock(tab) == onward
+}
+
+// A challenge has the most buttons.
+fn set_scene(tab: BrowserTab, phase: Phase, link: Str) {
+  follow(tab, "/")
+  if phase == :closed { return }
+  follow(tab, link)
+  if phase == :ready { return }
+
+  // That's long enough that a second take-back would show.
+  tab.key_down("up")
+  wait(2500ms)
+  tab.key_up("up")
+  if phase == :paused { tab.press("p") }
+}
+
+// What another finger on the hotel does during a tap.
+type OtherFinger = absent | stays | lifts | lands
+
+fn tap_beside(tab: BrowserTab, label: Str, other: OtherFinger) {
+  if other is :stays | :lifts { tab.finger_down(css("canvas"), 200.0, 160.0) }
+  tab.finger_down(role(:button, label), 20.0, 15.0, finger: 2)
+  if other == :lands { tab.finger_down(css("canvas"), 200.0, 160.0) }
+  if other == :lifts { tab.finger_up() }
+  tab.finger_up(finger: 2)
+
+  // If the other finger could still steer, this would set off.
+  if other is :stays | :lands {
+    tab.finger_move(css("canvas"), 200.0, 200.0)
+    wait(200ms)
+    tab.finger_up()
+  } else {
+    wait(200ms)
+  }
+}
+
+test "a tap on any button under the hotel does just what one click does, whatever else is touched" {
+  set_time_limit(10m)
+  (phase, link) = (each(Phase.ready, :skating, :paused, :closed), wandas_link())
+  tab = open_phone(8)
+  tab.click("Sound")
+  set_scene(tab, phase, link)
+  labels = tab.texts(css(".caption button:enabled"))
+  expect not labels.is_empty()
+  for label in labels {
+    set_scene(tab, phase, link)
+    tab.click(role(:button, label))
+    wait(200ms)
+    clicked = tab.screen()
+    for other in OtherFinger.all {
+      set_scene(tab, phase, link)
+      tap_beside(tab, label, other)
+      expect (label, other, tab.screen()) == (label, other, clicked)
+    }
+  }
+}
+
+test "a thumb that slides off a button, or is interrupted, doesn't press it" {
+  tab = open_phone(4)
+  slide(tab)
+  wait(1s)
+  tab.finger_down(role(:button, "Start over"), 20.0, 15.0, finger: 2)
+  if each(true, false) {
+    tab.finger_move(css("canvas"), 20.0, 15.0, finger: 2)
+    tab.finger_up(finger: 2)
+  } else {
+    tab.cancel_touch()
+  }
+
+  wait(1s)
+  expect clock(tab) == "2.00"
 }
