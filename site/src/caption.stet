@@ -9,6 +9,7 @@ import ./rules/rating
 import ./rules/thaw { last_day }
 import ./sending { ChallengeButton }
 import ./stars { Stars }
+import ./thumb_button { ThumbButton }
 import ./wording { date, seconds, verdict }
 
 pub view Caption() {
@@ -50,24 +51,24 @@ pub view Caption() {
 }
 
 view Buttons() {
-  if game.phase == :skating { <button on.click={game.pause()}>"Pause"</button> }
+  if game.phase == :skating { <ThumbButton on.press={game.pause()}>"Pause"</ThumbButton> }
 
   // Pause keeps its place, or a second tap on "Back 2 s" could land on "Start over".
   if game.phase == :paused { <button class="spacer" disabled>"Pause"</button> }
-  if game.phase is :skating | :paused { <button on.click={take_back()}>"Back 2 s"</button> }
+  if game.phase is :skating | :paused { <ThumbButton on.press={take_back()}>"Back 2 s"</ThumbButton> }
   if game.phase is :skating | :paused | :over {
-    <button on.click={game.start_over()}>"Start over"</button>
+    <ThumbButton on.press={game.start_over()}>"Start over"</ThumbButton>
   }
   if game.phase is :ready | :over and game.day < career.records.size {
-    <button class="primary" autofocus={game.phase == :over} on.click={game.move_on()}>
+    <ThumbButton class="primary" autofocus={game.phase == :over} on.press={game.move_on()}>
       if game.day == last_day { "Close the hotel" } else { "Next morning" }
-    </button>
+    </ThumbButton>
   }
   if game.phase is :ready | :over and rivals.own_best is some(best) {
     <ChallengeButton key={game.day} best={best}/>
   }
   if racing.current is not none {
-    <button on.click={game.pick_up_season()}>"Leave the challenge"</button>
+    <ThumbButton on.press={game.pick_up_season()}>"Leave the challenge"</ThumbButton>
   }
 }
 

@@ -9,5 +9,5 @@ b { white-space: nowrap }
 small { display: block; color: var(--frost); font-size: 0.75rem }
 
 .playback { display: flex; flex: 1 1 18rem; align-items: center; gap: 0.75rem }
-.playback button { min-width: 5rem }
+.playback :global(button) { min-width: 5rem }
 .playback input { flex: 1; min-width: 0 }

@@ -9,6 +9,7 @@ import ./rules/run { Run }
 import ./rules/season { Morning }
 import ./rules/thaw { Day, morning_count }
 import ./stars { Stars }
+import ./thumb_button { ThumbButton }
 import ./time_lapse
 import ./wording { date, seconds }
 
@@ -55,9 +56,9 @@ pub view Results() {
 
 pub view Playback() {
   <div class="playback">
-    <button autofocus on.click={time_lapse.play_or_pause()}>
+    <ThumbButton autofocus on.press={time_lapse.play_or_pause()}>
       if time_lapse.is_playing { "Pause" } else if time_lapse.is_at_end { "Replay" } else { "Play" }
-    </button>
+    </ThumbButton>
     <input
       type="range"
       aria-label="Time lapse"

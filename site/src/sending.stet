@@ -5,6 +5,7 @@ import widgets/dialog
 import ./game
 import ./rules/challenge { Challenge, longest_name, name_from }
 import ./rules/run { Run }
+import ./thumb_button { ThumbButton }
 import ./wording { date, seconds }
 
 live saved_name = storage.slot("name", "")
@@ -12,7 +13,7 @@ live saved_name = storage.slot("name", "")
 pub view ChallengeButton(best: Run) {
   var is_open = false
 
-  <button on.click={@is_open = true}>"Challenge a friend"</button>
+  <ThumbButton on.press={@is_open = true}>"Challenge a friend"</ThumbButton>
   if @is_open {
     <ChallengeDialog best={best} on.close={@is_open = false}/>
   }

@@ -7,6 +7,7 @@ with test_tabs
 
 fn open_phone(mornings_served: Int) -> BrowserTab {
   tab = open_after(List.filled(mornings_served, 100), has_touch_screen: true)
+  tab.click("Sound")
   tab.resize(390, 800)
   wait(100ms)
   tab
@@ -45,9 +46,11 @@ test "a second thumb works a button, and the first has to slide afresh" {
   expect clock(tab) == onward
 }
 
-// A challenge has the most buttons.
+// A challenge has the most buttons. This never reloads the page, because after that Chromium's
+// emulation drops any touch of two fingers.
 fn set_scene(tab: BrowserTab, phase: Phase, link: Str) {
-  follow(tab, "/")
+  if tab.is_visible("Close") { tab.click("Close") }
+  tab.click("Spring")
   if phase == :closed { return }
   follow(tab, link)
   if phase == :ready { return }
@@ -71,7 +74,7 @@ fn tap_beside(tab: BrowserTab, label: Str, other: OtherFinger) {
 
   // If the other finger could still steer, this would set off.
   if other is :stays | :lands {
-    tab.finger_move(css("canvas"), 200.0, 200.0)
+    tab.finger_move(css(if tab.is_visible("Close") { "dialog" } else { "canvas" }), 20.0, 20.0)
     wait(200ms)
     tab.finger_up()
   } else {
@@ -83,7 +86,6 @@ test "a tap on any button under the hotel does just what one click does, whateve
   set_time_limit(10m)
   (phase, link) = (each(Phase.ready, :skating, :paused, :closed), wandas_link())
   tab = open_phone(8)
-  tab.click("Sound")
   set_scene(tab, phase, link)
   labels = tab.texts(css(".caption button:enabled"))
   expect not labels.is_empty()
