@@ -189,7 +189,9 @@ fn way_of(eighths: Int) -> Vector {
 }
 
 // Where the quick round is after some tenths of a second.
-pub fn quick_place(tenths: Int) -> Vector {
+pub fn quick_place(tenths: Int) -> Vector { quick_lap(tenths).skater.position }
+
+pub fn quick_lap(tenths: Int) -> Attempt {
   morning = Season(11).morning(4)
   var lap = Attempt(morning)
   for digit in quick_round.join("")[..tenths].chars {
@@ -199,7 +201,7 @@ pub fn quick_place(tenths: Int) -> Vector {
     }
   }
 
-  lap.skater.position
+  lap
 }
 
 pub const waiters_hair = TestColor { r: 58, g: 36, b: 24, a: 255 }
