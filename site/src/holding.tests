@@ -1,9 +1,13 @@
 // Keys that stay down through a pause or a fresh start. These are all at hotel 11, on Mar 17.
 import math { pi }
-import test_tabs { BrowserTab, wait }
+import random { Rng }
+import test_tabs { BrowserTab, css, role, wait }
 import ./playing { clock, color_of, headline, open_after, quick_lap, skate_stretch, waiters_hair }
-import ./rules/season { Season }
+import ./rules/attempt { Attempt }
+import ./rules/season { Morning, Season }
 import ./rules/skater { Controls }
+import ./rules/vector { Vector }
+import ./wording { seconds }
 
 with test_tabs
 
@@ -23,8 +27,11 @@ fn is_waiter_after(tab: BrowserTab, controls: Controls, ticks: Int) -> Bool {
   morning = Season(11).morning(4)
   var lap = quick_lap(25)
   for _ in 0..ticks { lap.advance(controls, morning) }
+  shows(tab, lap)
+}
 
-  // The picture is a tick behind the clock.
+// The picture is a tick behind the clock.
+fn shows(tab: BrowserTab, lap: Attempt) -> Bool {
   color_of(tab, lap.run.position_at(F64(lap.run.trail.size - 1))) == waiters_hair
 }
 
@@ -46,4 +53,86 @@ test "an arrow that's held through B steers, unless it comes up in the pause" {
   wait(300ms)
   expect clock(tab) == "3.80"
   expect is_waiter_after(tab, Controls { aim: if is_released { pi } else { -0.75 * pi } }, 15)
+}
+
+// What should be so. `fresh` has the keys that went down since the last B, P or R, and still are.
+data Model {
+  morning: Morning,
+  lap: Attempt,
+  is_skating: Bool = false,
+  down: List<Text> = [],
+  fresh: List<Text> = [],
+}
+
+fn way_of(keys: [Text]) -> Vector {
+  (east, south) = (keys.count(it => it == "right"), keys.count(it => it is "down" | "s"))
+  (west, north) = (keys.count(it => it == "left"), keys.count(it => it == "up"))
+  Vector(F64(east - west), F64(min(south, 1) - north))
+}
+
+fn Model.toggle(edit self, tab: BrowserTab, key: Str) {
+  if @down.has(key) {
+    tab.key_up(key)
+    @down.retain(it => it != key)
+    @fresh.retain(it => it != key)
+  } else {
+    tab.key_down(key)
+    @down.push(key)
+    @fresh.push(key)
+  }
+}
+
+fn Model.stop(edit self) {
+  @is_skating = false
+  @fresh = []
+}
+
+fn Model.interrupt(edit self, tab: BrowserTab, edit rng: Rng) {
+  (key, label) = [("b", "Back 2 s"), ("p", "Pause"), ("r", "Start over")][rng.below(3)]
+  has_button = tab.texts(css(".caption button:enabled")).has(label)
+  if has_button and rng.chance(0.5) { tab.click(role(:button, label)) } else { tab.press(key) }
+  if key == "r" { @lap = Attempt(@morning) }
+  if key != "b" or @lap.take_back() { @stop() }
+}
+
+// A key can come up while a dialog has the focus.
+fn Model.let_go_in_dialog(edit self, tab: BrowserTab) {
+  tab.click("Hotel No. 11")
+  @stop()
+  if @down.first() is some(key) { @toggle(tab, copy key) }
+  tab.click("Cancel")
+  tab.focus(css("main"))
+}
+
+fn Model.pass_frame(edit self) {
+  if way_of(@fresh).length() > 0.0 { @is_skating = true }
+  if not @is_skating { return }
+  way = way_of(@down)
+  aim: F64? = if way.length() > 0.0 { way.angle() } else { none }
+  for _ in 0..5 {
+    @lap.advance(Controls { aim, is_braking: @down.has("space") }, @morning)
+  }
+}
+
+test "just the keys that are down count while skating, and just fresh steering sets off" {
+  set_time_limit(5m)
+  (tab, morning) = (open_after(List.filled(4, 100)), Season(11).morning(4))
+  tab.click("Sound")
+  tab.focus(css("main"))
+  var rng = random.new(each(1..=3)), model = Model { morning, lap: Attempt(morning) }
+  for _ in 0..150 {
+    match rng.below(20) {
+      0..=2 => model.interrupt(tab, edit rng)
+      3 => model.let_go_in_dialog(tab)
+      4 => if model.down.last() is some(key) { tab.key_repeat(key) }
+      else => model.toggle(tab, ["left", "right", "up", "down", "s", "space"][rng.below(6)])
+    }
+
+    for _ in 0..2 {
+      wait(100ms)
+      model.pass_frame()
+    }
+
+    expect clock(tab) == seconds(model.lap.run.trail.size) and shows(tab, model.lap)
+  }
 }
