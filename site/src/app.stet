@@ -36,6 +36,7 @@ fn press(key: KeyEvent) {
 task pause_when_away {
   loop {
     await Window.wait_for(["blur"])
+    steering.let_go()
     game.pause()
   }
 }

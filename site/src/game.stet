@@ -95,8 +95,8 @@ pub fn change_hotel(seed: Seed) {
 }
 
 // The clock waits for the player to push off, both at the start and after a pause.
-pub fn advance(milliseconds: F64, controls: Controls) {
-  if @phase is :ready | :paused and controls.aim is not none {
+pub fn advance(milliseconds: F64, controls: Controls, is_steering_afresh: Bool) {
+  if @phase is :ready | :paused and is_steering_afresh {
     @phase = :skating
     racing.dismiss_notice()
   }
@@ -126,7 +126,7 @@ fn pass_night(milliseconds: F64) {
 }
 
 pub fn pause() {
-  steering.let_go()
+  steering.interrupt()
   if @phase == :skating { @phase = :paused }
 }
 
@@ -139,7 +139,7 @@ pub fn take_back() {
 }
 
 pub fn start_over() {
-  steering.let_go()
+  steering.interrupt()
   @lap = Attempt(@morning)
   @spare_ticks = 0.0
   @night_left = 0.0

@@ -32,7 +32,8 @@ fn animate(canvas: HTMLCanvasElement) {
     last_frame = now
     closeness = eased(closeness, if game.phase is :skating | :paused { 1.0 } else { 0.0 }, elapsed)
     lens = Camera(fit(canvas), game.lap.run.position_at(game.shown_ticks), closeness)
-    game.advance(elapsed, steering.controls(game.lap.skater, lens))
+    waiter = game.lap.skater
+    game.advance(elapsed, steering.controls(waiter, lens), steering.is_fresh(waiter, lens))
     picture.advance(elapsed)
     backdrop.draw(pen, lens, career.season, game.shown_days)
     picture.draw(pen, lens, if prefers_stillness() { 0.0 } else { now / 1000.0 })

@@ -27,6 +27,9 @@ const stick_slack = 8.0
 
 var held_keys = Set<Text>()
 
+// Those that went down after the last `interrupt`. Only they can start a run, or end a pause.
+var fresh_keys = Set<Text>()
+
 // Whether the browser has to ignore this press of Space. It brakes either way.
 var is_space_taken = false
 
@@ -40,12 +43,13 @@ pub fn press(key: KeyEvent, is_skating: Bool) {
   if move == :brake and (is_skating or key.target_is_self) { @is_space_taken = true }
   if move != :brake or @is_space_taken { key.prevent_default() }
 
-  // A key that's still down from the last run mustn't start the next one.
   if move == :brake or not key.repeat { @held_keys.add(key.code) }
+  if not key.repeat { @fresh_keys.add(key.code) }
 }
 
 pub fn release(key: KeyEvent) {
   @held_keys.swap_remove(key.code)
+  @fresh_keys.swap_remove(key.code)
 
   // Some browsers click the focused button as Space comes up.
   if move_for(key.code) == :brake and @is_space_taken {
@@ -76,27 +80,39 @@ pub fn lift(event: PointerEvent) {
   if @grip?.id == event.id { @grip = none }
 }
 
-pub fn let_go() {
-  @held_keys = Set<Text>()
-  @is_space_taken = false
+// The player has to steer afresh to set off. Any keys that are still down count again after that.
+pub fn interrupt() {
+  @fresh_keys = Set<Text>()
   @grip = none
 }
 
+// This is for when the page won't hear the keys come up.
+pub fn let_go() {
+  interrupt()
+  @held_keys = Set<Text>()
+  @is_space_taken = false
+}
+
+pub fn is_fresh(waiter: Skater, camera: Camera) -> Bool {
+  direction_of(@fresh_keys, waiter, camera).length() > 0.0
+}
+
 pub fn controls(waiter: Skater, camera: Camera) -> Controls {
-  held = @grip else return heading_for(Vector(axis(:west, :east), axis(:north, :south)), false)
-  direction = match held.anchor {
+  direction = direction_of(@held_keys, waiter, camera)
+  must_brake = @grip is not none and is_doubling_back(waiter, direction)
+  Controls {
+    aim: if direction.length() > 0.0 { direction.angle() } else { none },
+    is_braking: must_brake or has_move(@held_keys, :brake),
+  }
+}
+
+// A pointer overrules the keys.
+fn direction_of(keys: Set<Text>, waiter: Skater, camera: Camera) -> Vector {
+  held = @grip else return Vector(axis(keys, :west, :east), axis(keys, :north, :south))
+  match held.anchor {
     some(anchor) if anchor.distance_to(held.pixel) < stick_slack => Vector {}
     some(anchor) => held.pixel - anchor
     none => camera.to_world(held.pixel) - waiter.position
-  }
-
-  heading_for(direction, is_doubling_back(waiter, direction))
-}
-
-fn heading_for(direction: Vector, must_brake: Bool) -> Controls {
-  Controls {
-    aim: if direction.length() > 0.0 { direction.angle() } else { none },
-    is_braking: must_brake or is_held(:brake),
   }
 }
 
@@ -105,8 +121,9 @@ fn is_doubling_back(waiter: Skater, direction: Vector) -> Bool {
   waiter.speed() > 10.0 and waiter.velocity.dot(direction) < 0.0
 }
 
-fn axis(backward: Move, forward: Move) -> F64 {
-  (if is_held(forward) { 1.0 } else { 0.0 }) - (if is_held(backward) { 1.0 } else { 0.0 })
+fn axis(keys: Set<Text>, backward: Move, forward: Move) -> F64 {
+  (if has_move(keys, forward) { 1.0 } else { 0.0 })
+    - (if has_move(keys, backward) { 1.0 } else { 0.0 })
 }
 
-fn is_held(move: Move) -> Bool { @held_keys.any(code => move_for(code) == move) }
+fn has_move(keys: Set<Text>, move: Move) -> Bool { keys.any(code => move_for(code) == move) }

@@ -16,7 +16,7 @@ pub view ThumbButton(on.press, children: view(), ...button) {
 
       // A lone finger's tap would go on to be a click as well.
       event.prevent_default()
-      steering.let_go()
+      steering.interrupt()
       on.press()
     }
     ...
