@@ -55,7 +55,9 @@ view Buttons() {
 
   // Pause keeps its place, or a second tap on "Back 2 s" could land on "Start over".
   if game.phase == :paused { <button class="spacer" disabled>"Pause"</button> }
-  if game.phase is :skating | :paused { <ThumbButton on.press={take_back()}>"Back 2 s"</ThumbButton> }
+  if game.phase is :skating | :paused {
+    <ThumbButton on.press={take_back()}>"Back 2 s"</ThumbButton>
+  }
   if game.phase is :skating | :paused | :over {
     <ThumbButton on.press={game.start_over()}>"Start over"</ThumbButton>
   }

@@ -128,9 +128,7 @@ pub fn Player.push(edit self, tab: BrowserTab, eighths: Int, tenths: Int) {
   way = way_of(eighths)
   @hold(tab, keys_for(way, false))
   wait(100ms * tenths)
-  for _ in 0..5 * tenths {
-    @lap.advance(Controls { aim: way.angle() }, @morning)
-  }
+  for _ in 0..5 * tenths { @lap.advance(Controls { aim: way.angle() }, @morning) }
 }
 
 // Skates a whole round by the keyboard, and returns the player's copy of the run. The first keys
