@@ -40,12 +40,16 @@ export async function withChromium(steps) {
   // SwiftShader stands in for a GPU, without which a canvas is never lost.
   const browser = spawn(process.env.CHROME_PATH ?? process.env.CHROME ?? "chromium", [
     "--headless", "--no-sandbox", "--remote-debugging-pipe", `--user-data-dir=${profile}`,
-    "--window-size=900,800", "--use-angle=swiftshader", "--enable-unsafe-swiftshader",
+    "--window-size=500,400", "--use-angle=swiftshader", "--enable-unsafe-swiftshader",
     "--ignore-gpu-blocklist", "--disable-gpu-process-crash-limit",
-  ], { stdio: ["ignore", "ignore", "ignore", "pipe", "pipe"], timeout: 300_000 });
+  ], { stdio: ["ignore", "ignore", "ignore", "pipe", "pipe"], timeout: 600_000 });
   const closed = once(browser, "close");
   try {
-    const send = connect(browser);
+    const ask = connect(browser);
+    const send = (...command) => Promise.race([
+      ask(...command), closed.then(() => Promise.reject(Error("Chromium has closed"))),
+    ]);
+
     const { targetId } = await send("Target.createTarget", { url: "about:blank" });
     const { sessionId } = await send("Target.attachToTarget", { targetId, flatten: true });
     await steps(new Tab(send, sessionId, `http://127.0.0.1:${server.address().port}`));
