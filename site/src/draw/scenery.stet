@@ -13,11 +13,18 @@ const extent = world + Vector(margin, margin) * 2.0
 // Some phones refuse a canvas that's much larger than this makes.
 const most_pixels_per_cell = 16.0
 
-data Subject { seed: Int, days: F64, pixels_per_cell: F64 }
+// A browser wipes its canvases when its graphics restart.
+var wipe_count = 0
+
+data Subject { seed: Int, days: F64, pixels_per_cell: F64, wipe_count: Int }
 
 pub type Scenery { sheet: HTMLCanvasElement, painted: Subject? = none }
 
-pub fn Scenery.new() -> Scenery { Scenery { sheet: document.create_element("canvas") } }
+pub fn Scenery.new() -> Scenery {
+  sheet = document.create_element("canvas")
+  sheet.on_contextrestored(_ => @wipe_count += 1)
+  Scenery { sheet }
+}
 
 // Fills the canvas with the hotel as it is after some days, and leaves the pen working in cells.
 pub fn Scenery.draw(edit self, pen: Pen, camera: Camera, season: Season, days: F64) {
@@ -26,6 +33,7 @@ pub fn Scenery.draw(edit self, pen: Pen, camera: Camera, season: Season, days: F
     seed: season.building.seed,
     days,
     pixels_per_cell: min((closest_scale(camera.size) * density).ceil(), most_pixels_per_cell),
+    wipe_count: scenery.wipe_count,
   }
 
   if @painted != subject { @paint(season, subject) }
