@@ -33,15 +33,11 @@ function connect(browser) {
   });
 }
 
-export async function withChromium(steps) {
+export async function withChromium(flags, steps) {
   const server = createServer(serve).listen(0, "127.0.0.1");
   const profile = await mkdtemp(join(tmpdir(), "chromium-"));
-
-  // SwiftShader stands in for a GPU, without which a canvas is never lost.
   const browser = spawn(process.env.CHROME_PATH ?? process.env.CHROME ?? "chromium", [
-    "--headless", "--no-sandbox", "--remote-debugging-pipe", `--user-data-dir=${profile}`,
-    "--window-size=500,400", "--use-angle=swiftshader", "--enable-unsafe-swiftshader",
-    "--ignore-gpu-blocklist", "--disable-gpu-process-crash-limit",
+    "--headless", "--no-sandbox", "--remote-debugging-pipe", `--user-data-dir=${profile}`, ...flags,
   ], { stdio: ["ignore", "ignore", "ignore", "pipe", "pipe"], timeout: 600_000 });
   const closed = once(browser, "close");
   try {

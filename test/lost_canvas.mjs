@@ -49,7 +49,13 @@ function finishedSeason() {
   return { trails: Object.fromEntries([0, 1, 2, 3, 4, 5, 6, 7].map((day) => [`11/${day}`, trail])) };
 }
 
-await withChromium(async (tab) => {
+// SwiftShader stands in for a GPU, without which a canvas is never lost.
+const flags = [
+  "--window-size=500,400", "--use-angle=swiftshader", "--enable-unsafe-swiftshader",
+  "--ignore-gpu-blocklist", "--disable-gpu-process-crash-limit",
+];
+
+await withChromium(flags, async (tab) => {
   // This stops the signs from pulsing, and the dashes from creeping.
   await tab.send("Emulation.setEmulatedMedia", {
     features: [{ name: "prefers-reduced-motion", value: "reduce" }],
