@@ -33,9 +33,10 @@ fn press(key: KeyEvent) {
   }
 }
 
+// A page that's left by Back, or hidden on a phone, may not hear that it has lost the focus.
 task pause_when_away {
   loop {
-    await Window.wait_for(["blur"])
+    await Window.wait_for(["blur", "pagehide", "visibilitychange"])
     steering.let_go()
     game.pause()
   }
