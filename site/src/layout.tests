@@ -177,3 +177,22 @@ test "a link can be written and copied on a phone either way up" {
 
   expect tab.is_visible("Copied.")
 }
+
+test "the whole clock is in view during a challenge at 320 by 640" {
+  tab = open_phone(320, 640, 0)
+  follow(tab, link_to(his_run(4), ""))
+  tab.key_down("up")
+  wait(500ms)
+  screen = BoundingBox { x: 0.0, y: 0.0, width: 320.0, height: 640.0 }
+  for target in [role(:timer), "Back 2 s"] { expect is_inside(tab.bounding_box(target), screen) }
+  expect_challenge_to_fit(tab, 320, 640)
+}
+
+test "starting a run doesn't shrink the rink at 860 or 900 by 700" {
+  tab = open_after(List.filled(4, 100))
+  tab.resize(each(860, 900), 700)
+  before = tab.bounding_box(css("canvas"))
+  tab.key_down("up")
+  wait(500ms)
+  expect clock(tab) == "0.50" and tab.bounding_box(css("canvas")) == before
+}
