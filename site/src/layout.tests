@@ -196,3 +196,39 @@ test "starting a run doesn't shrink the rink at 860 or 900 by 700" {
   wait(500ms)
   expect clock(tab) == "0.50" and tab.bounding_box(css("canvas")) == before
 }
+
+// Phones either way up, and every 16th width in which the ticket is beside the rink.
+fn window_sizes() -> List<(Int, Int)> {
+  var sizes: List<(Int, Int)> = [(640, 360), (800, 380), (932, 430)]
+  for width in [320, 360, 390, 760] {
+    for height in [640, 667, 701, 800] { sizes.push((width, height)) }
+  }
+
+  sizes + List.filled_by(28, i => (761 + 16 * i, 700))
+}
+
+test "in any window a run has as much rink as before it, and its clock and buttons in view" {
+  set_time_limit(5m)
+  (mornings_served, is_challenge) = each((0, false), (4, false), (4, true))
+  tab = open_after(List.filled(mornings_served, 5000), has_touch_screen: each(false, true))
+  if is_challenge { follow(tab, link_to(his_run(4), "Al")) }
+  rinks = window_sizes().map(((width, height)) => {
+    tab.resize(width, height)
+    tab.bounding_box(css("canvas"))
+  })
+
+  tab.key_down("up")
+  wait(500ms)
+  for is_paused in [false, true] {
+    if is_paused { tab.press("p") }
+    for i, (width, height) in window_sizes() {
+      tab.resize(width, height)
+      screen = BoundingBox { x: 0.0, y: 0.0, width: F64(width), height: F64(height) }
+      expect is_inside(rinks[i], tab.bounding_box(css("canvas")))
+      parts = tab.bounding_boxes(css("canvas, .caption :is(h2, p, button), [role=timer]"))
+      for part in parts {
+        expect is_inside(part, screen) and parts.count(it => it.overlaps(part)) == 1
+      }
+    }
+  }
+}
