@@ -19,6 +19,28 @@ p { margin: 0.15rem 0 0; color: var(--frost); font-size: 0.92rem; line-height: 1
 .verdict { color: white; font-weight: 700 }
 bdi, .verdict { overflow-wrap: anywhere; white-space: pre-wrap }
 
+/* A run's buttons mustn't take height from the rink. Where they don't fit beside the advice, they
+   take its place. */
+@media (width > 760px) and (height > 500px) {
+  .running [role=status] { flex-basis: 12rem }
+
+  @media (width < 56rem) {
+    .running [role=status] { flex-basis: 100% }
+    .advice { display: none }
+  }
+
+  @media (width < 68rem) {
+    .running.crowded [role=status] { flex-basis: 100% }
+    .running.crowded > :global(button) { padding-inline: 0.5rem; font-size: 0.8rem }
+    .crowded .advice { display: none }
+  }
+}
+
+/* A challenge's second row of buttons would push the clock off a small phone. */
+@media (width <= 760px) and (500px < height <= 700px) {
+  .crowded .advice { display: none }
+}
+
 @media (max-width: 760px) {
   .caption { min-height: 8.5rem; padding-inline: 1rem }
   h2 { font-size: 1.1rem }

@@ -13,7 +13,11 @@ import ./thumb_button { ThumbButton }
 import ./wording { date, seconds, verdict }
 
 pub view Caption() {
-  <div class="caption" class.crowded={racing.current is not none}>
+  <div
+    class="caption"
+    class.crowded={racing.current is not none}
+    class.running={game.phase is :skating | :paused}
+  >
     <div role="status">
       if racing.is_link_damaged { <p class="warning">"This challenge link is damaged"</p> }
       match game.phase {
