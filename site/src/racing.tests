@@ -46,6 +46,14 @@ test "a link shows its morning's ice and round, and its run is the ghost" {
   expect headline(tab) == wandas_headline and tab.address() == wandas_link()
 }
 
+test "a name that's only a zero-width space is Anonymous, but an emoji keeps its joiners" {
+  family = "👨\u{200d}👩\u{200d}👧\u{200d}👦"
+  (name, shown) = each(("\u{200b}", "Anonymous"), (family, family))
+  tab = open_game(address: link_to(his_run(4), name))
+  expect headline(tab) == "{shown} challenges you: 25.66 s on Mar 17"
+  expect targets(tab)[0] == "{shown} 25.66"
+}
+
 // How many places along a row of the hotel have the color of a name tag's letters.
 fn lettering(tab: BrowserTab, middle: Vector) -> Int {
   places = List.filled_by(40, i => middle + Vector(F64(i - 20) * 0.2, 0.0))
