@@ -1,3 +1,4 @@
+import random
 import ./head_waiter
 import ./sample_runs { dawdling_run, reckless_run }
 import ./season { Season }
@@ -29,6 +30,32 @@ test "a name arrives as it was typed, in any alphabet, and a blank one is Anonym
 
   for blank in ["", "  ", "\u{3000}"] {
     expect read(link_to(run, blank, mornings), mornings)?.sender() == "Anonymous"
+  }
+}
+
+// Every code that Unicode lists under a property.
+fn codes_with(property: Str) -> List<Text> {
+  ranges = unicode.property_ranges(property) else panic("it's a property")
+  var codes = List<Text>()
+  for range in ranges.chunks(2) {
+    for code in range[0]..=range[1] { codes.push("{Char(code)}") }
+  }
+
+  codes
+}
+
+test "any mix of spaces and invisible codes is Anonymous, and one that has more is left alone" {
+  morning = Season(11).morning(4)
+  sent = Challenge.of("", head_waiter.skate_round(morning).trail, morning) else panic("refused")
+  blanks = codes_with("White_Space") + codes_with("Default_Ignorable_Code_Point")
+  var rng = random.new(1)
+  for code in blanks {
+    mix = code + blanks[rng.below(blanks.size)] + " \u{200b}"
+    for blank in [code, mix] { expect sent.signed(name_from(blank)).sender() == "Anonymous" }
+    for sign in ["A", ".", "雪", "❄", "\u{301}", "\u{2800}"] {
+      name = name_from("{mix}{sign}{code}")
+      expect sent.signed(name).sender() == unicode.trim(name)
+    }
   }
 }
 
