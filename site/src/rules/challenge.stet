@@ -56,8 +56,13 @@ pub fn Challenge.signed(self, name: Name) -> Challenge {
 }
 
 pub fn Challenge.sender(self) -> Text {
-  trimmed = unicode.trim(@name)
-  if trimmed.is_empty() { "Anonymous" } else { trimmed }
+  for letter in @name.chars {
+    if not (letter.is_space() or unicode.is_default_ignorable(letter)) {
+      return unicode.trim(@name)
+    }
+  }
+
+  "Anonymous"
 }
 
 pub fn Challenge.ticks(self) -> Int {
