@@ -180,7 +180,8 @@ test "a link can be written and copied on a phone either way up" {
 
 test "the whole clock is in view during a challenge at 320 by 640" {
   tab = open_phone(320, 640, 0)
-  follow(tab, link_to(his_run(4), ""))
+  follow(tab, link_to(his_run(4), "\u{200b}"))
+  expect headline(tab) == "Anonymous challenges you: 25.66 s on Mar 17"
   tab.key_down("up")
   wait(500ms)
   screen = BoundingBox { x: 0.0, y: 0.0, width: 320.0, height: 640.0 }

@@ -87,6 +87,26 @@ test "a link gives the name, the trail and the day, and is refused if any can't 
   }
 }
 
+// An earlier version of the page wrote this, for the head waiter's Mar 17.
+const old_link = [
+  "challenge=V2FuZGEgU2hhcnA.oAKCCGoAKGhChoYIYIQoaSIW0SAYSxBEFFmxRjUICIkgmCGITRJpYhIlphIAaWAhIE",
+  "paQAAgEkpYJAl2UgpCpCAKQCCUgBAnGVMAXBBycYMCBEJGDCMgIWYSBEpSSlaEAGhAAkkIM1TUyhGEgZSRgQiQGhlIlI",
+  "WQCFhYAQhIGEiWkACAEpAhEoAJaUAaWEhSlISAQRyMLFSxREVkQEBqK1LYdoiKmpKKgIKITQggICCGKEhiCEICAAaISo",
+  "TRIaaQhIEpaSEMMBRcATIGBiRgYGAAYGEkBCUgSlaAQggl0SBETNXNFSxHISxLCMIQYQEhYawhgYgYgQhNUEIAFgaUAE",
+  "AAUhAEAASWEhSEIRKwIGynNBKYSASWBIQEIAQCFhCWWQEhAQIRaBbYI2LQo2CpihiCkIqYKSkIAYCAEBCAGlkgQSAWlo",
+  "QAAAhGkABAASWMIBAElpSEAaxpSUAJRJAFCEAQBJSECFAASSFISWlhhAhSEpQAAAlhISEAAABBYEBAABIBIawlkYc0XV",
+  "dQ__8_z_39pRAJEjAQQFFQEBQQBYQFhorQKkNE0aShpoA2SKbRoAoChKAhtSEpKCEgggAJKwjJIcWVMDAEREBWBSUGFA",
+  "BSQQQCFpYhaEhCAWARYSCNQmJ0CYqINgKgoKAgh2SpYKBIaEhgIWpSAAJAhCWgaWFgRDGMYRQQxhUlrGGkAgSAaEgilo",
+  "AgACFhISAhSgFoSlgDJCwYMkDJgZCxrISwpWBCUkAEJSBWhAYQYQQhNUpdFoJaYIQCAAIWlCcIBBBSEFIUJlphYlJAYW",
+  "IQBAlAGlCFCjGgUqxomlgpSSSaUISAgnQI1gNJiIgKKbZKKCCk2WggCkCgACgAChIIaaRpdEKSSGpkJiRmYMGREYcgBC",
+  "U.4",
+]
+
+test "an old link still opens, with the same name and time" {
+  sent = read(old_link.join(""), mornings_at_11())
+  expect sent?.sender() == "Wanda Sharp" and sent?.ticks() == 1283
+}
+
 test "a link that's cut short anywhere is refused" {
   mornings = mornings_at_11()
   link = link_to(head_waiter.skate_round(mornings[4]), "Wanda Sharp", mornings)
