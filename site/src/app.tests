@@ -1,5 +1,7 @@
 import test_tabs { css, wait }
-import ./playing { clock, color_of, headline, open_after, open_game, skate_round }
+import ./playing/keyboard { skate_round }
+import ./playing/opening { open_after, open_game }
+import ./playing/reading { clock, color_of, headline }
 import ./rules/head_waiter
 import ./rules/season { Season }
 import ./rules/vector { Vector }

@@ -1,6 +1,9 @@
 import sim { always }
 import test_tabs { css, role }
-import ./playing { is_filed, open_after, open_game, save_the_old_way, skate_round, times }
+import ./playing/keyboard { skate_round }
+import ./playing/opening { open_after, open_game }
+import ./playing/reading { times }
+import ./playing/saved_runs { is_filed, save_the_old_way }
 import ./rules/sample_runs { run_taking }
 import ./rules/season { Season }
 import ./wording { seconds }

@@ -1,5 +1,6 @@
 import test_tabs { css, wait }
-import ./playing { clock, color_of, headline, open_after, open_game }
+import ./playing/opening { open_after, open_game }
+import ./playing/reading { clock, color_of, headline }
 import ./rules/season { Season }
 
 with test_tabs

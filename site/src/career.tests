@@ -1,8 +1,9 @@
 import json
 import test_tabs { css, open_blank_tab, role, wait }
-import ./playing {
-  Player, is_filed, open_game, open_with_runs, save_the_old_way, skate_round, times,
-}
+import ./playing/keyboard { Player, skate_round }
+import ./playing/opening { open_game, open_with_runs }
+import ./playing/reading { times }
+import ./playing/saved_runs { is_filed, save_the_old_way }
 import ./rules/head_waiter
 import ./rules/sample_runs { run_taking }
 import ./rules/thaw { last_day }

@@ -1,5 +1,6 @@
-import test_tabs { BrowserTab, TestColor, css, wait }
-import ./playing { color_of, headline, open_after, open_with_runs }
+import test_tabs { BrowserTab, css, wait }
+import ./playing/opening { open_after, open_with_runs }
+import ./playing/reading { color_of, headline }
 import ./rules/run { Mark }
 import ./rules/season { Season }
 import ./rules/vector { Vector }

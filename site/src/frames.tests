@@ -1,7 +1,10 @@
 // The other page tests run at ten frames a second. These run at real screens' rates, where a frame
 // is never a whole number of ticks. A wait ends halfway through a tick, so its answer is exact.
 import test_tabs { css, wait }
-import ./playing { clock, color_of, headline, is_filed, open_game, open_with_runs, skate_round }
+import ./playing/keyboard { skate_round }
+import ./playing/opening { open_game, open_with_runs }
+import ./playing/reading { clock, color_of, headline }
+import ./playing/saved_runs { is_filed }
 import ./rules/run { Mark, Run }
 import ./rules/sample_runs { run_taking }
 import ./rules/season { Morning, Season }

@@ -1,5 +1,7 @@
 import test_tabs { css, wait }
-import ./playing { clock, erase_runs, headline, on_show, open_after }
+import ./playing/opening { open_after }
+import ./playing/reading { clock, headline, on_show }
+import ./playing/saved_runs { erase_runs }
 import ./wording { date }
 
 with test_tabs

@@ -2,7 +2,9 @@
 import math { pi }
 import random { Rng }
 import test_tabs { BrowserTab, css, role, wait }
-import ./playing { clock, color_of, headline, open_after, quick_lap, skate_stretch, waiters_hair }
+import ./playing/keyboard { quick_lap, skate_stretch }
+import ./playing/opening { open_after }
+import ./playing/reading { clock, color_of, headline, waiters_hair }
 import ./rules/attempt { Attempt }
 import ./rules/season { Morning, Season }
 import ./rules/skater { Controls }

@@ -1,5 +1,6 @@
 import test_tabs { BrowserTab, css, wait }
-import ./playing { clock, headline, open_after, open_game }
+import ./playing/opening { open_after, open_game }
+import ./playing/reading { clock, headline }
 import ./rules/liveliness { is_lively }
 import ./rules/season { Season }
 

@@ -1,8 +1,8 @@
 import test_tabs { BoundingBox, BrowserTab, css, role, wait }
-import ./playing {
-  clock, follow, headline, his_run, link_to, open_after, open_with_runs, pixel_of, skate_quickly,
-  skate_stretch,
-}
+import ./playing/keyboard { skate_quickly, skate_stretch }
+import ./playing/links { follow, his_run, link_to }
+import ./playing/opening { open_after, open_with_runs }
+import ./playing/reading { clock, headline, pixel_of }
 import ./rules/season { Season }
 import ./rules/vector { Vector }
 

@@ -1,10 +1,12 @@
 import json
 import test_tabs { BrowserTab, TestColor, css, wait }
-import ./playing {
-  clock, color_of, copy_challenge, follow, without_site, erase_runs, headline, his_run, key_of,
-  link_to, save_the_old_way, on_show, open_after, open_game, prepare_to_skate, skate_quickly,
-  skate_round, times, wandas_headline, wandas_link,
+import ./playing/keyboard { skate_quickly, skate_round }
+import ./playing/links {
+  copy_challenge, follow, his_run, link_to, wandas_headline, wandas_link, without_site,
 }
+import ./playing/opening { open_after, open_game, prepare_to_skate }
+import ./playing/reading { clock, color_of, headline, on_show, times }
+import ./playing/saved_runs { erase_runs, key_of, save_the_old_way }
 import ./rules/logbook { Logbook }
 import ./rules/run { Mark }
 import ./rules/sample_runs { every_other, run_taking }

@@ -1,8 +1,9 @@
 import test_tabs { css, wait }
 import ./draw/routes
-import ./playing {
-  clock, color_of, follow, his_run, link_to, open_after, open_game, open_with_runs, skate_round,
-}
+import ./playing/keyboard { skate_round }
+import ./playing/links { follow, his_run, link_to }
+import ./playing/opening { open_after, open_game, open_with_runs }
+import ./playing/reading { clock, color_of }
 import ./rules/season { Season }
 import ./rules/vector { Vector }
 import ./wording { seconds }

@@ -1,8 +1,9 @@
 import test_tabs { css, open_blank_tab, role, wait }
-import ./playing {
-  clock, copy_challenge, follow, headline, his_run, open_after, open_with_runs, times,
-  wandas_headline, wandas_link, without_site,
+import ./playing/links {
+  copy_challenge, follow, his_run, wandas_headline, wandas_link, without_site,
 }
+import ./playing/opening { open_after, open_with_runs }
+import ./playing/reading { clock, headline, times }
 import ./rules/sample_runs { dawdling_run, reckless_run }
 import ./rules/season { Season }
 import ./wording { seconds }

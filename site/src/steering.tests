@@ -1,8 +1,8 @@
 import math { pi }
-import test_tabs { BrowserTab, becomes_true, css, role, wait }
-import ./playing {
-  Player, clock, color_of, headline, open_after, open_game, pixel_of, waiters_hair,
-}
+import test_tabs { becomes_true, css, role, wait }
+import ./playing/keyboard { Player }
+import ./playing/opening { open_after, open_game }
+import ./playing/reading { clock, color_of, headline, pixel_of, waiters_hair }
 import ./rules/attempt { Attempt }
 import ./rules/season { Morning, Season }
 

@@ -1,9 +1,9 @@
 // These are all at hotel 11, on Mar 17.
 import test_tabs { BrowserTab, css, role, wait }
-import ./playing {
-  clock, color_of, copy_challenge, follow, headline, his_run, open_after, open_game,
-  prepare_to_skate, quick_place, skate_stretch, times, waiters_hair, wandas_link, without_site,
-}
+import ./playing/keyboard { quick_place, skate_stretch }
+import ./playing/links { copy_challenge, follow, his_run, wandas_link, without_site }
+import ./playing/opening { open_after, open_game, prepare_to_skate }
+import ./playing/reading { clock, color_of, headline, times, waiters_hair }
 
 with test_tabs
 

@@ -1,7 +1,9 @@
 // The buttons under the hotel, for a player with two thumbs.
 import test_tabs { BrowserTab, css, role, wait }
 import ./game { Phase }
-import ./playing { clock, follow, headline, open_after, wandas_link }
+import ./playing/links { follow, wandas_link }
+import ./playing/opening { open_after }
+import ./playing/reading { clock, headline }
 
 with test_tabs
 

@@ -1,9 +1,10 @@
 import json
 import math { pi }
 import test_tabs { wait }
-import ./playing {
-  Player, clock, copy_challenge, follow, headline, open_game, prepare_to_skate, without_site,
-}
+import ./playing/keyboard { Player }
+import ./playing/links { copy_challenge, follow, without_site }
+import ./playing/opening { open_game, prepare_to_skate }
+import ./playing/reading { clock, headline }
 import ./rules/logbook { Logbook }
 import ./rules/sample_runs { run_taking }
 import ./rules/season { Season }
