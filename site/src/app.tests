@@ -1,6 +1,6 @@
 import test_tabs { css, wait }
 import ./playing/keyboard { skate_round }
-import ./playing/opening { open_after, open_game }
+import ./playing/opening { open_after, open_game, shrink_window }
 import ./playing/reading { clock, color_of, headline }
 import ./rules/head_waiter
 import ./rules/season { Season }
@@ -69,7 +69,7 @@ test "the sound stays off once it's turned off" {
 test "a run that never serves anyone goes cold, and gets no time" {
   set_time_limit(5m)
   tab = open_game()
-  tab.resize(320, 300)  // A small canvas is quicker to paint, for three minutes of frames.
+  shrink_window(tab)
   tab.key_down("up")
   wait(181s)
   expect clock(tab) == "180.00" and headline(tab) == "Breakfast has gone cold"

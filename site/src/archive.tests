@@ -1,26 +1,19 @@
 import sim { always }
 import test_tabs { css, role }
 import ./playing/keyboard { skate_round }
-import ./playing/opening { open_after, open_game }
+import ./playing/opening { open_after, open_game, prepare_to_skate }
 import ./playing/reading { times }
 import ./playing/saved_runs { is_filed, save_the_old_way }
-import ./rules/sample_runs { run_taking }
+import ./rules/sample_runs { book_after, run_taking }
 import ./rules/season { Season }
 import ./wording { seconds }
 
 with test_tabs
 
-fn book_with(ticks: Int, morning: Morning) -> Logbook {
-  var book = Logbook {}
-  book.offer(morning, run_taking(ticks, morning))
-  book
-}
-
 test "old runs carry over, and don't come back once they're beaten" {
   set_time_limit(10m)
   (tab, morning) = (open_after([2250, 3000]), Season(11).morning(1))
-  tab.click("Sound")
-  tab.resize(320, 300)
+  prepare_to_skate(tab)
   expect times(tab) == ["45.00", "60.00"] and tab.texts(css(".targets div"))[0] == "Yesterday 60.00"
   expect tab.texts(css("nav [aria-current] small")) == ["Mar 15"]
   expect is_filed(tab, morning, run_taking(3000, morning))
@@ -38,10 +31,9 @@ test "old runs carry over, and don't come back once they're beaten" {
 
 test "the fastest run is kept, in whatever order two tabs hear of them" {
   set_time_limit(5m)
-  morning = Season(11).morning(0)
   tabs = [open_game(), open_game()]
   for i, ticks in each([100, 200, 300], [300, 100, 200], [200, 300, 100]) {
-    save_the_old_way(tabs[i % 2], book_with(ticks, morning))
+    save_the_old_way(tabs[i % 2], book_after([ticks], Season(11)))
   }
 
   for tab in tabs {
@@ -63,7 +55,7 @@ test "a damaged trail or file doesn't hide a good one" {
 
 test "old runs that can't be filed stay where they are, until they can" {
   (tab, morning) = (open_game(), Season(11).morning(0))
-  tab.store(:local, "logbook", json.encode(book_with(100, morning)), is_heard: false)
+  tab.store(:local, "logbook", json.encode(book_after([100], Season(11))), is_heard: false)
   tab.set_storage_full(true)
   for _ in 0..2 {
     tab.reload()
@@ -97,8 +89,7 @@ test "a returning player's season never shows as empty or locked" {
 test "a run that doesn't fit in the tray is filed all the same, and leaves no notice" {
   set_time_limit(10m)
   tab = open_after(List.filled(7, 100))
-  tab.click("Sound")
-  tab.resize(320, 300)
+  prepare_to_skate(tab)
   tab.store(:local, "clutter", "x".repeat(5 * 1024 * 1024 - 1000))
   run = skate_round(tab, Season(11).morning(7))
   expect not tab.has_text(css("body"), "couldn't be saved")

@@ -1,11 +1,11 @@
 import json
 import test_tabs { css, open_blank_tab, role, wait }
 import ./playing/keyboard { Player, skate_round }
-import ./playing/opening { open_game, open_with_runs }
+import ./playing/opening { open_after, open_game, prepare_to_skate, shrink_window }
 import ./playing/reading { times }
 import ./playing/saved_runs { is_filed, save_the_old_way }
 import ./rules/head_waiter
-import ./rules/sample_runs { run_taking }
+import ./rules/sample_runs { book_of }
 import ./rules/thaw { last_day }
 import ./wording { seconds }
 
@@ -14,13 +14,13 @@ with test_tabs
 test "two tabs that skate at the same time both keep their runs" {
   set_time_limit(10m)
   hotel = Season(11)
-  first = open_with_runs(List.filled_by(last_day, day => run_taking(5000, hotel.morning(day))))
+  first = open_after(List.filled(last_day, 5000))
   first.click("Sound")
   second = open_blank_tab()
   second.set_frame_rate(10)
   second.visit("/")
   second.click("Mar 19 100.00")
-  for tab in [first, second] { tab.resize(320, 300) }
+  for tab in [first, second] { shrink_window(tab) }
   wait(300ms)
 
   var one = Player(hotel.morning(last_day)), other = Player(hotel.morning(last_day - 1))
@@ -40,9 +40,8 @@ test "two tabs that skate at the same time both keep their runs" {
 test "a run still counts when it can't be saved, and the player is told" {
   set_time_limit(10m)
   hotel = Season(11)
-  tab = open_with_runs(List.filled_by(last_day, day => run_taking(5000, hotel.morning(day))))
-  tab.click("Sound")
-  tab.resize(320, 300)
+  tab = open_after(List.filled(last_day, 5000))
+  prepare_to_skate(tab)
   tab.set_storage_full(true)
   run = skate_round(tab, hotel.morning(last_day))
   expect tab.texts(css("nav b"))[last_day] == seconds(run.trail.size)
@@ -53,11 +52,9 @@ test "a run still counts when it can't be saved, and the player is told" {
 // Each hotel gets the head waiter's trails from No. 8, which are only a record there.
 fn whole_seasons(seeds: [Int]) -> Logbook {
   hotel = Season(8)
-  var his = Logbook {}, all = Logbook {}
-  for day in 0..morning_count {
-    his.offer(hotel.morning(day), head_waiter.skate_round(hotel.morning(day)))
-  }
-
+  runs = List.filled_by(morning_count, day => head_waiter.skate_round(hotel.morning(day)))
+  his = book_of(runs, hotel)
+  var all = Logbook {}
   for seed in seeds {
     for day, trail in his.trails.values() { all.trails["{seed}/{day}"] = trail }
   }
@@ -73,8 +70,8 @@ test "a new run outlasts a reload, though the old runs had filled local storage"
   set_time_limit(10m)
   var full = whole_seasons([8] + List.filled_by(100, i => 100 + i))
   full.trails["200/0"] = "A".repeat(5 * 1024 * 1024 - 100 - json.encode(full).size)
-  tab = open_game(saved: json.encode(full))
-  tab.resize(320, 300)
+  tab = open_game(saved: full)
+  shrink_window(tab)
   run = skate_round(tab, Season(11).morning(0))
   expect not tab.is_visible(role(:alert))
   tab.reload()
@@ -86,8 +83,7 @@ test "a new run outlasts a reload, though the old runs had filled local storage"
 test "300 whole seasons are kept, and leave room for more" {
   set_time_limit(10m)
   tab = open_game()
-  tab.click("Sound")
-  tab.resize(320, 300)
+  prepare_to_skate(tab)
   seeds = [8] + List.filled_by(299, i => 100 + i)
   for batch in seeds.chunks(60) { save_the_old_way(tab, whole_seasons(batch)) }
   run = skate_round(tab, Season(11).morning(0))

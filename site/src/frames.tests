@@ -2,11 +2,10 @@
 // is never a whole number of ticks. A wait ends halfway through a tick, so its answer is exact.
 import test_tabs { css, wait }
 import ./playing/keyboard { skate_round }
-import ./playing/opening { open_game, open_with_runs }
+import ./playing/opening { open_after, open_game, open_with_runs, prepare_to_skate, shrink_window }
 import ./playing/reading { clock, color_of, headline }
 import ./playing/saved_runs { is_filed }
 import ./rules/run { Mark, Run }
-import ./rules/sample_runs { run_taking }
 import ./rules/season { Morning, Season }
 import ./rules/thaw { last_day }
 import ./rules/vector { Vector }
@@ -17,7 +16,7 @@ with test_tabs
 test "the clock keeps real time on any screen, through a pause and a fresh start" {
   set_time_limit(2m)
   tab = open_game(frame_rate: each(30, 60, 75, 144))
-  tab.resize(320, 300)
+  shrink_window(tab)
   tab.key_down("up")
   wait(3010ms)
   expect clock(tab) == "3.00"
@@ -38,7 +37,7 @@ test "the clock keeps real time on any screen, through a pause and a fresh start
 test "leaving the tab pauses the clock, and the time away isn't charged" {
   set_time_limit(2m)
   tab = open_game(frame_rate: 60)
-  tab.resize(320, 300)
+  shrink_window(tab)
   tab.key_down("up")
   wait(510ms)
   tab.hide()
@@ -78,11 +77,9 @@ test "the ghost keeps pace with the clock on any screen, and glides between tick
 
 test "a round on any screen is timed and saved just as it was skated" {
   set_time_limit(10m)
-  season = Season(11)
-  earlier = List.filled_by(last_day, day => run_taking(1000, season.morning(day)))
-  (tab, morning) = (open_with_runs(earlier, frame_rate: each(60, 144)), season.morning(last_day))
-  tab.click("Sound")
-  tab.resize(320, 300)
+  tab = open_after(List.filled(last_day, 1000), frame_rate: each(60, 144))
+  morning = Season(11).morning(last_day)
+  prepare_to_skate(tab)
   run = skate_round(tab, morning, head_start: 10ms)
   ticks = run.time() else panic("the round wasn't finished")
   wait(500ms)

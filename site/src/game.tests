@@ -1,5 +1,5 @@
 import test_tabs { css, wait }
-import ./playing/opening { open_after }
+import ./playing/opening { open_after, shrink_window }
 import ./playing/reading { clock, headline, on_show }
 import ./playing/saved_runs { erase_runs }
 import ./wording { date }
@@ -25,7 +25,7 @@ test "whatever the page is doing, it leaves what's on show just when that's no l
   set_time_limit(5m)
   (doing, erased) = (each(Phase.night, :ready, :skating, :paused, :closed), each(1, 2, 7))
   tab = open_after(List.filled(8, 100))
-  tab.resize(320, 300)
+  shrink_window(tab)
   if doing == :night {
     tab.click("Mar 14 2.00")
     tab.click("Next morning")

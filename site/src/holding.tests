@@ -3,7 +3,7 @@ import math { pi }
 import random { Rng }
 import test_tabs { BrowserTab, css, role, wait }
 import ./playing/keyboard { quick_lap, skate_stretch }
-import ./playing/opening { open_after }
+import ./playing/opening { open_mar_17 }
 import ./playing/reading { clock, color_of, headline, waiters_hair }
 import ./rules/attempt { Attempt }
 import ./rules/season { Morning, Season }
@@ -15,7 +15,7 @@ with test_tabs
 
 // Holds a key through B at 4.50 of the quick round.
 fn take_back_holding(key: Str, is_released: Bool) -> BrowserTab {
-  tab = open_after(List.filled(4, 100))
+  tab = open_mar_17()
   skate_stretch(tab, 0, to: 45)
   tab.key_down(key)
   tab.press("b")
@@ -118,7 +118,7 @@ fn Model.pass_frame(edit self) {
 
 test "just the keys that are down count while skating, and just fresh steering sets off" {
   set_time_limit(5m)
-  (tab, morning) = (open_after(List.filled(4, 100)), Season(11).morning(4))
+  (tab, morning) = (open_mar_17(), Season(11).morning(4))
   tab.click("Sound")
   tab.focus(css("main"))
   var rng = random.new(each(1..=3)), model = Model { morning, lap: Attempt(morning) }

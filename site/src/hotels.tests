@@ -1,5 +1,5 @@
 import test_tabs { BrowserTab, css, wait }
-import ./playing/opening { open_after, open_game }
+import ./playing/opening { open_after, open_game, shrink_window }
 import ./playing/reading { clock, headline }
 import ./rules/liveliness { is_lively }
 import ./rules/season { Season }
@@ -54,7 +54,7 @@ fn surprise(tab: BrowserTab) -> Seed {
 test "Surprise me deals lively hotels" {
   set_time_limit(5m)
   tab = open_game()
-  tab.resize(320, 300)
+  shrink_window(tab)
   for _ in 0..8 { expect is_lively(surprise(tab)) }
 }
 

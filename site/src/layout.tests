@@ -1,19 +1,15 @@
 import test_tabs { BoundingBox, BrowserTab, css, role, wait }
 import ./playing/keyboard { skate_quickly, skate_stretch }
 import ./playing/links { follow, his_run, link_to }
-import ./playing/opening { open_after, open_with_runs }
+import ./playing/opening { open_after, open_mar_17, open_phone, open_with_runs }
 import ./playing/reading { clock, headline, pixel_of }
 import ./rules/season { Season }
 import ./rules/vector { Vector }
 
 with test_tabs
 
-fn open_phone(width: Int, height: Int, mornings_served: Int) -> BrowserTab {
-  tab = open_after(List.filled(mornings_served, 5000), has_touch_screen: true)
-  tab.resize(width, height)
-  wait(100ms)
-  tab
-}
+// Each reads 100.00, which is as wide as a time gets.
+fn wide_times(count: Int) -> List<Int> { List.filled(count, 5000) }
 
 fn is_inside(inner: BoundingBox, outer: BoundingBox) -> Bool {
   outer.x <= inner.x
@@ -23,7 +19,7 @@ fn is_inside(inner: BoundingBox, outer: BoundingBox) -> Bool {
 }
 
 fn expect_room_to_skate(width: Int, height: Int, mornings_served: Int, progress: Str) {
-  tab = open_phone(width, height, mornings_served)
+  tab = open_phone(width, height, wide_times(mornings_served))
   screen = BoundingBox { x: 0.0, y: 0.0, width: F64(width), height: F64(height) }
   rink = tab.bounding_box(css("canvas"))
   expect rink.height >= 260.0 and is_inside(rink, screen)
@@ -62,7 +58,7 @@ test "every phone on its side has room to skate" {
 test "every control is within reach on a phone on its side" {
   set_time_limit(5m)
   (width, height) = any_phone()
-  tab = open_phone(width, height, 8)
+  tab = open_phone(width, height, wide_times(8))
   screen = BoundingBox { x: 0.0, y: 0.0, width: F64(width), height: F64(height) }
   for choice in ["Spring", "Mar 16 100.00"] {
     tab.tap(choice)
@@ -109,7 +105,7 @@ fn expect_challenge_to_fit(tab: BrowserTab, width: Int, height: Int) {
 
 test "a challenge from the widest name fits a phone either way up, from start to finish" {
   set_time_limit(10m)
-  tab = open_phone(800, 380, each(0, 5))
+  tab = open_phone(800, 380, wide_times(each(0, 5)))
   tab.tap("Sound")
   follow(tab, link_to(his_run(4), "W".repeat(20)))
   sizes = [(390, 800), (640, 360), (800, 380)]
@@ -129,7 +125,7 @@ test "a challenge from the widest name fits a phone either way up, from start to
 test "Back 2 s is in view on a phone either way up, and a second tap finds it in the same place" {
   set_time_limit(5m)
   (is_challenge, (width, height)) = (each(true, false), each((390, 800), (800, 380)))
-  tab = open_phone(width, height, 4)
+  tab = open_phone(width, height, wide_times(4))
   if is_challenge { follow(tab, link_to(his_run(4), "W".repeat(20))) }
   screen = BoundingBox { x: 0.0, y: 0.0, width: F64(width), height: F64(height) }
   skate_stretch(tab, 0, to: 30)
@@ -145,7 +141,7 @@ test "Back 2 s is in view on a phone either way up, and a second tap finds it in
 
 test "a finish with penalties fits a phone either way up, in a challenge from the widest name" {
   set_time_limit(10m)
-  tab = open_phone(640, 360, each(0, 5))
+  tab = open_phone(640, 360, wide_times(each(0, 5)))
   tab.tap("Sound")
   follow(tab, link_to(his_run(4), "W".repeat(20)))
   for _ in 0..2 {
@@ -179,7 +175,7 @@ test "a link can be written and copied on a phone either way up" {
 }
 
 test "the whole clock is in view during a challenge at 320 by 640" {
-  tab = open_phone(320, 640, 0)
+  tab = open_phone(320, 640, wide_times(0))
   follow(tab, link_to(his_run(4), "\u{200b}"))
   expect headline(tab) == "Anonymous challenges you: 25.66 s on Mar 17"
   tab.key_down("up")
@@ -190,7 +186,7 @@ test "the whole clock is in view during a challenge at 320 by 640" {
 }
 
 test "starting a run doesn't shrink the rink at 860 or 900 by 700" {
-  tab = open_after(List.filled(4, 100))
+  tab = open_mar_17()
   tab.resize(each(860, 900), 700)
   before = tab.bounding_box(css("canvas"))
   tab.key_down("up")
@@ -211,7 +207,7 @@ fn window_sizes() -> List<(Int, Int)> {
 test "in any window a run has as much rink as before it, and its clock and buttons in view" {
   set_time_limit(5m)
   (mornings_served, is_challenge) = each((0, false), (4, false), (4, true))
-  tab = open_after(List.filled(mornings_served, 5000), has_touch_screen: each(false, true))
+  tab = open_after(wide_times(mornings_served), has_touch_screen: each(false, true))
   if is_challenge { follow(tab, link_to(his_run(4), "Al")) }
   rinks = window_sizes().map(((width, height)) => {
     tab.resize(width, height)

@@ -4,12 +4,11 @@ import ./playing/keyboard { skate_quickly, skate_round }
 import ./playing/links {
   copy_challenge, follow, his_run, link_to, wandas_headline, wandas_link, without_site,
 }
-import ./playing/opening { open_after, open_game, prepare_to_skate }
+import ./playing/opening { open_after, open_game, open_mar_17, prepare_to_skate }
 import ./playing/reading { clock, color_of, headline, on_show, times }
 import ./playing/saved_runs { erase_runs, key_of, save_the_old_way }
-import ./rules/logbook { Logbook }
 import ./rules/run { Mark }
-import ./rules/sample_runs { every_other, run_taking }
+import ./rules/sample_runs { book_after, every_other, run_taking }
 import ./rules/season { Season }
 import ./rules/shorthand
 import ./rules/vector { Vector }
@@ -103,26 +102,16 @@ test "a locked morning is timed and has a winner, but nothing is saved or opened
   expect tab.count(css("nav button:enabled")) == 1
 
   // A run that had been saved would show once the mornings before it have times.
-  save_the_old_way(tab, first_times(4))
+  save_the_old_way(tab, book_after(List.filled(4, 100), Season(11)))
   expect times(tab).size == 4
 
   follow(tab, reply)
   expect headline(tab) == "Anonymous challenges you: 24.66 s on Mar 17"
 }
 
-fn first_times(count: Int) -> Logbook {
-  season = Season(11)
-  var book = Logbook {}
-  for day in 0..count {
-    book.offer(season.morning(day), run_taking(100, season.morning(day)))
-  }
-
-  book
-}
-
 test "on an open morning the player's own run counts, and is tomorrow's ghost" {
   set_time_limit(10m)
-  tab = open_after(List.filled(4, 100))
+  tab = open_mar_17()
   follow(tab, wandas_link())
   expect headline(tab) == wandas_headline and warnings(tab).is_empty() and times(tab).size == 4
   expect targets(tab) == ["Wanda Sharp 25.66", "Head waiter 25.66"]
@@ -161,7 +150,7 @@ test "a run counts just if the morning is open at its finish, whatever it was at
   tab = open_after(List.filled(if opens { 3 } else { 4 }, 100))
   follow(tab, wandas_link())
   prepare_to_skate(tab)
-  (eve, book) = (season.morning(3), json.encode(first_times(4)))
+  (eve, book) = (season.morning(3), json.encode(book_after(List.filled(4, 100), Season(11))))
   skate_quickly(tab, 0, () => {
     if clock(tab) != "10.00" { return }
     if opens {
@@ -172,7 +161,7 @@ test "a run counts just if the morning is open at its finish, whatever it was at
   })
 
   expect clock(tab) == "24.66" and warnings(tab) == if opens { [] } else { locked }
-  save_the_old_way(tab, first_times(4))
+  save_the_old_way(tab, book_after(List.filled(4, 100), Season(11)))
   expect times(tab)[3..].join(" ") == if opens { "2.00 24.66" } else { "2.00" }
 }
 

@@ -2,7 +2,7 @@ import test_tabs { css, wait }
 import ./draw/routes
 import ./playing/keyboard { skate_round }
 import ./playing/links { follow, his_run, link_to }
-import ./playing/opening { open_after, open_game, open_with_runs }
+import ./playing/opening { open_after, open_game, open_with_runs, shrink_window }
 import ./playing/reading { clock, color_of }
 import ./rules/season { Season }
 import ./rules/vector { Vector }
@@ -80,7 +80,7 @@ test "holding H leaves the hint on" {
 test "on the morning that a guest thaws out, the finish says that the ghost had one room fewer" {
   set_time_limit(5m)
   tab = open_after([100, 100, 1457])
-  tab.resize(320, 300)
+  shrink_window(tab)
   _ = skate_round(tab, Season(11).morning(3))
   expect clock(tab) == "26.28"
   expect tab.texts(css(".lead")) == ["2.86 s ahead of the ghost, who had one room fewer"]

@@ -1,7 +1,7 @@
 import math { pi }
 import test_tabs { becomes_true, css, role, wait }
 import ./playing/keyboard { Player }
-import ./playing/opening { open_after, open_game }
+import ./playing/opening { open_after, open_game, shrink_window }
 import ./playing/reading { clock, color_of, headline, pixel_of, waiters_hair }
 import ./rules/attempt { Attempt }
 import ./rules/season { Morning, Season }
@@ -128,7 +128,7 @@ test "between runs, Space still presses the button that has the focus" {
 test "a brake that's held over the finish doesn't press Next morning" {
   set_time_limit(5m)
   tab = open_after(List.filled(6, 100))
-  tab.resize(320, 300)
+  shrink_window(tab)
   var player = Player(Season(11).morning(6))
   while not player.lap.run.is_over() {
     player.steer(tab)

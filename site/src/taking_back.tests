@@ -2,12 +2,10 @@
 import test_tabs { BrowserTab, css, role, wait }
 import ./playing/keyboard { quick_place, skate_stretch }
 import ./playing/links { copy_challenge, follow, his_run, wandas_link, without_site }
-import ./playing/opening { open_after, open_game, prepare_to_skate }
+import ./playing/opening { open_game, open_mar_17, prepare_to_skate }
 import ./playing/reading { clock, color_of, headline, times, waiters_hair }
 
 with test_tabs
-
-fn open_mar_17() -> BrowserTab { open_after(List.filled(4, 100)) }
 
 fn is_waiter_at(tab: BrowserTab, tenths: Int) -> Bool {
   wait(100ms)

@@ -2,18 +2,10 @@
 import test_tabs { BrowserTab, css, role, wait }
 import ./game { Phase }
 import ./playing/links { follow, wandas_link }
-import ./playing/opening { open_after }
+import ./playing/opening { open_phone }
 import ./playing/reading { clock, headline }
 
 with test_tabs
-
-fn open_phone(mornings_served: Int) -> BrowserTab {
-  tab = open_after(List.filled(mornings_served, 100), has_touch_screen: true)
-  tab.click("Sound")
-  tab.resize(390, 800)
-  wait(100ms)
-  tab
-}
 
 // Puts the first finger on the hotel, slides it, and leaves it down.
 fn slide(tab: BrowserTab) {
@@ -31,7 +23,8 @@ test "a second thumb works a button, and the first has to slide afresh" {
   (label, shown, onward) =
     each(("Back 2 s", "2.00", "2.50"), ("Pause", "3.00", "3.50"), ("Start over", "0.00", "0.50"))
 
-  tab = open_phone(4)
+  tab = open_phone(390, 800, List.filled(4, 100))
+  tab.click("Sound")
   slide(tab)
   wait(3s)
   tap_with_thumb(tab, label)
@@ -87,7 +80,8 @@ fn tap_beside(tab: BrowserTab, label: Str, other: OtherFinger) {
 test "a tap on any button under the hotel does just what one click does, whatever else is touched" {
   set_time_limit(10m)
   (phase, link) = (each(Phase.ready, :skating, :paused, :closed), wandas_link())
-  tab = open_phone(8)
+  tab = open_phone(390, 800, List.filled(8, 100))
+  tab.click("Sound")
   set_scene(tab, phase, link)
   labels = tab.texts(css(".caption button:enabled"))
   expect not labels.is_empty()
@@ -105,7 +99,8 @@ test "a tap on any button under the hotel does just what one click does, whateve
 }
 
 test "a thumb that slides off a button, or is interrupted, doesn't press it" {
-  tab = open_phone(4)
+  tab = open_phone(390, 800, List.filled(4, 100))
+  tab.click("Sound")
   slide(tab)
   wait(1s)
   tab.finger_down(role(:button, "Start over"), 20.0, 15.0, finger: 2)

@@ -1,12 +1,10 @@
-import json
 import math { pi }
 import test_tabs { wait }
 import ./playing/keyboard { Player }
 import ./playing/links { copy_challenge, follow, without_site }
 import ./playing/opening { open_game, prepare_to_skate }
 import ./playing/reading { clock, headline }
-import ./rules/logbook { Logbook }
-import ./rules/sample_runs { run_taking }
+import ./rules/sample_runs { book_after }
 import ./rules/season { Season }
 import ./rules/skater { Controls }
 import ./wording { seconds }
@@ -27,12 +25,7 @@ test "a waiter who skates in behind a stove on Mar 16 gets out, finishes, and ca
   set_time_limit(5m)
   (seed, moves) = each((542, [(1, 7), (6, 11)]), (773, [(7, 7), (2, 13)]), (82, [(1, 6), (7, 11)]))
   season = Season(seed)
-  var book = Logbook {}
-  for day in 0..3 {
-    book.offer(season.morning(day), run_taking(100, season.morning(day)))
-  }
-
-  tab = open_game(address: "/?hotel={seed}", saved: json.encode(book))
+  tab = open_game(address: "/?hotel={seed}", saved: book_after(List.filled(3, 100), season))
   prepare_to_skate(tab)
   var player = Player(season.morning(3))
   for (eighths, tenths) in moves { player.push(tab, eighths, tenths) }

@@ -1,4 +1,4 @@
-import ./sample_runs { run_taking }
+import ./sample_runs { book_after, run_taking }
 import ./season { Season }
 
 test "the fastest run is kept, exactly as it was skated" {
@@ -54,27 +54,22 @@ test "a logbook is read and written as it always has been" {
   expect json.decode<Logbook>(saved).best(morning) == run_taking(7, morning)
 }
 
-fn book_with(ticks: Int, morning: Morning) -> Logbook {
-  var book = Logbook {}
-  book.offer(morning, run_taking(ticks, morning))
-  book
-}
-
 test "the fastest run of several logbooks is taken, and only slower ones are beaten" {
-  morning = Season(3).morning(0)
+  season = Season(3)
+  morning = season.morning(0)
   var damaged = Logbook {}, book = Logbook {}
   damaged.trails["3/0"] = "AAAAAA=="
-  others = [damaged] + [30, 20, 25, 20].map(ticks => book_with(ticks, morning))
+  others = [damaged] + [30, 20, 25, 20].map(ticks => book_after([ticks], season))
   book.take_best(morning, others)
-  expect book == book_with(20, morning)
+  expect book == book_after([20], season)
   expect others.map(it => it.is_beaten(morning, others)) == [false, true, false, true, false]
 }
 
 test "a run isn't dropped for a copy of the one that it replaced" {
-  morning = Season(3).morning(0)
-  var book = book_with(20, morning)
-  book.drop_copied(book_with(30, morning))
-  expect book == book_with(20, morning)
-  book.drop_copied(book_with(20, morning))
+  season = Season(3)
+  var book = book_after([20], season)
+  book.drop_copied(book_after([30], season))
+  expect book == book_after([20], season)
+  book.drop_copied(book_after([20], season))
   expect book == Logbook {}
 }

@@ -2,8 +2,9 @@ import random
 import ./attempt { Attempt }
 import ./field { Cell }
 import ./head_waiter { Pilot }
+import ./logbook { Logbook }
 import ./run { Mark, Run }
-import ./season { Morning, Shift }
+import ./season { Morning, Season, Shift }
 import ./skater { Controls }
 import ./vector { Vector }
 
@@ -16,6 +17,18 @@ pub fn run_taking(ticks: Int, morning: Morning) -> Run {
   }
 
   run
+}
+
+// The logbook of someone who has skated these runs on a season's first mornings.
+pub fn book_of(runs: [Run], season: Season) -> Logbook {
+  var book = Logbook {}
+  for day, run in runs { book.offer(season.morning(day), run) }
+  book
+}
+
+// The same, for runs that took these numbers of ticks.
+pub fn book_after(times: [Int], season: Season) -> Logbook {
+  book_of(List.filled_by(times.size, day => run_taking(times[day], season.morning(day))), season)
 }
 
 // The kitchen is at 10, and the rooms are at 30 and 50, all along one line.
