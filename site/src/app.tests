@@ -1,7 +1,7 @@
 import test_tabs { css, wait }
 import ./playing/keyboard { skate_round }
 import ./playing/opening { open_after, open_game, shrink_window }
-import ./playing/reading { clock, color_of, headline }
+import ./playing/reading { calendar_row, clock, color_of, headline, lead }
 import ./rules/head_waiter
 import ./rules/season { Season }
 import ./rules/vector { Vector }
@@ -48,14 +48,14 @@ test "a whole round ticks off each room, and gets a time" {
   run = skate_round(tab, morning)
   behind = run.trail.size - head_waiter.skate_round(morning).trail.size
   expect headline(tab) == "Served in {seconds(run.trail.size)} s ★★☆"
-  expect tab.texts(css(".lead")) == ["{seconds(behind)} s behind the ghost"]
+  expect lead(tab) == "{seconds(behind)} s behind the ghost"
   expect tab.texts(css(".ticket i")) == (run.served_at + [run.time()]).map(it => seconds(it else 0))
   for sign in signs { expect color_of(tab, sign).r < 250 }
   wait(1s)
   expect clock(tab) == seconds(run.trail.size)
   expect tab.is_focused("Next morning")
   tab.reload()
-  expect tab.texts(css("nav b"))[..2] == [seconds(run.trail.size), "–"]
+  expect calendar_row(tab)[..2] == [seconds(run.trail.size), "–"]
 }
 
 test "the sound stays off once it's turned off" {
@@ -73,7 +73,7 @@ test "a run that never serves anyone goes cold, and gets no time" {
   tab.key_down("up")
   wait(181s)
   expect clock(tab) == "180.00" and headline(tab) == "Breakfast has gone cold"
-  expect tab.texts(css("nav b"))[0] == "–" and not tab.is_visible("Next morning")
+  expect calendar_row(tab)[0] == "–" and not tab.is_visible("Next morning")
 }
 
 test "the first screen and the last fit a phone" {

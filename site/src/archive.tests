@@ -2,7 +2,7 @@ import sim { always }
 import test_tabs { css, role }
 import ./playing/keyboard { skate_round }
 import ./playing/opening { open_after, open_game, prepare_to_skate }
-import ./playing/reading { times }
+import ./playing/reading { on_show, targets, times }
 import ./playing/saved_runs { is_filed, save_the_old_way }
 import ./rules/sample_runs { book_after, run_taking }
 import ./rules/season { Season }
@@ -14,8 +14,8 @@ test "old runs carry over, and don't come back once they're beaten" {
   set_time_limit(10m)
   (tab, morning) = (open_after([2250, 3000]), Season(11).morning(1))
   prepare_to_skate(tab)
-  expect times(tab) == ["45.00", "60.00"] and tab.texts(css(".targets div"))[0] == "Yesterday 60.00"
-  expect tab.texts(css("nav [aria-current] small")) == ["Mar 15"]
+  expect times(tab) == ["45.00", "60.00"] and targets(tab)[0] == "Yesterday 60.00"
+  expect on_show(tab) == "Mar 15"
   expect is_filed(tab, morning, run_taking(3000, morning))
   expect tab.stored(:local, "logbook") == json.encode(Logbook {})
 
@@ -72,8 +72,7 @@ test "a returning player's season never shows as empty or locked" {
   set_time_limit(5m)
   tab = open_after([100, 200])
   always(
-    () => not tab.is_visible("Hotel No. 11")
-      or tab.texts(css(".targets div")).has("Yesterday 4.00"),
+    () => not tab.is_visible("Hotel No. 11") or targets(tab).has("Yesterday 4.00"),
     () => {
       tab.reload()
       tab.visit("/?hotel=1")

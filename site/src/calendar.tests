@@ -1,14 +1,14 @@
 import test_tabs { css, wait }
 import ./playing/opening { open_after, open_game }
-import ./playing/reading { clock, color_of, headline }
+import ./playing/reading { calendar_row, clock, color_of, headline, on_show }
 import ./rules/season { Season }
 
 with test_tabs
 
 test "a returning player starts on the first morning without a time, and can't skip ahead" {
   tab = open_after([1563, 1400])
-  expect tab.texts(css("nav b")) == ["31.26", "28.00", "–", "–", "–", "–", "–", "–"]
-  expect tab.texts(css("nav [aria-current] small")) == ["Mar 15"]
+  expect calendar_row(tab) == ["31.26", "28.00", "–", "–", "–", "–", "–", "–"]
+  expect on_show(tab) == "Mar 15"
   expect tab.count(css("nav button:enabled")) == 3
   expect not tab.is_visible("Next morning")
 }
@@ -23,7 +23,7 @@ test "the night melts a wall, and can't be skated through" {
   wait(1s)
   expect headline(tab) == "Drip, drip, drip…"
   wait(2s)
-  expect tab.texts(css("nav [aria-current] small")) == ["Mar 14"] and clock(tab) == "0.00"
+  expect on_show(tab) == "Mar 14" and clock(tab) == "0.00"
   expect color_of(tab, plug).b < 200
   expect headline(tab) == "Mar 14: 91% of the ice is left"
 }
@@ -34,7 +34,7 @@ test "changing mornings in the middle of a run drops that run" {
   wait(1s)
   tab.click("Mar 13 31.26")
   wait(1s)
-  expect clock(tab) == "0.00" and tab.texts(css("nav b"))[..2] == ["31.26", "–"]
+  expect clock(tab) == "0.00" and calendar_row(tab)[..2] == ["31.26", "–"]
 }
 
 test "a guest who was frozen in joins the ticket once the way is wide enough" {

@@ -2,7 +2,7 @@ import json
 import test_tabs { css, open_blank_tab, role, wait }
 import ./playing/keyboard { Player, skate_round }
 import ./playing/opening { open_after, open_game, prepare_to_skate, shrink_window }
-import ./playing/reading { times }
+import ./playing/reading { calendar_row, on_show, times }
 import ./playing/saved_runs { is_filed, save_the_old_way }
 import ./rules/head_waiter
 import ./rules/sample_runs { book_of }
@@ -33,7 +33,7 @@ test "two tabs that skate at the same time both keep their runs" {
   runs = [other.lap.run, one.lap.run]
   for tab in [first, second] {
     expect is_filed(tab, other.morning, runs[0]) and is_filed(tab, one.morning, runs[1])
-    expect tab.texts(css("nav b"))[5..] == ["100.00"] + runs.map(run => seconds(run.trail.size))
+    expect calendar_row(tab)[5..] == ["100.00"] + runs.map(run => seconds(run.trail.size))
   }
 }
 
@@ -44,7 +44,7 @@ test "a run still counts when it can't be saved, and the player is told" {
   prepare_to_skate(tab)
   tab.set_storage_full(true)
   run = skate_round(tab, hotel.morning(last_day))
-  expect tab.texts(css("nav b"))[last_day] == seconds(run.trail.size)
+  expect calendar_row(tab)[last_day] == seconds(run.trail.size)
   expect tab.is_visible("Close the hotel")
   expect tab.has_text(css("body"), "couldn't be saved")
 }
@@ -90,7 +90,7 @@ test "300 whole seasons are kept, and leave room for more" {
   expect not tab.is_visible(role(:alert))
   tab.reload()
   expect times(tab) == [seconds(run.trail.size)] and not tab.is_visible(role(:alert))
-  expect tab.texts(css("nav [aria-current] small")) == ["Mar 14"]
+  expect on_show(tab) == "Mar 14"
   tab.visit("/?hotel=8")
   expect times(tab) == times_at_8
 }

@@ -1,9 +1,9 @@
 // The other page tests run at ten frames a second. These run at real screens' rates, where a frame
 // is never a whole number of ticks. A wait ends halfway through a tick, so its answer is exact.
-import test_tabs { css, wait }
+import test_tabs { wait }
 import ./playing/keyboard { skate_round }
 import ./playing/opening { open_after, open_game, open_with_runs, prepare_to_skate, shrink_window }
-import ./playing/reading { clock, color_of, headline }
+import ./playing/reading { clock, color_of, headline, lead }
 import ./playing/saved_runs { is_filed }
 import ./rules/run { Mark, Run }
 import ./rules/season { Morning, Season }
@@ -84,6 +84,6 @@ test "a round on any screen is timed and saved just as it was skated" {
   ticks = run.time() else panic("the round wasn't finished")
   wait(500ms)
   expect clock(tab) == seconds(ticks) and headline(tab).starts_with("Served in {seconds(ticks)} s")
-  expect tab.texts(css(".lead")) == ["{seconds(ticks - 1000)} s behind the ghost"]
+  expect lead(tab) == "{seconds(ticks - 1000)} s behind the ghost"
   expect is_filed(tab, morning, run)
 }

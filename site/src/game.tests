@@ -1,6 +1,6 @@
 import test_tabs { css, wait }
 import ./playing/opening { open_after, shrink_window }
-import ./playing/reading { clock, headline, on_show }
+import ./playing/reading { calendar_row, clock, headline, on_show, targets }
 import ./playing/saved_runs { erase_runs }
 import ./wording { date }
 
@@ -13,8 +13,8 @@ test "erasing the saved runs goes back to Mar 13, from the time lapse or from Ma
   erase_runs(tab, List.filled_by(count, day => day))
   expect on_show(tab) == "Mar 13" and not tab.is_visible(css(".results"))
   expect headline(tab) == "Breakfast is ready, and the hotel is melting"
-  expect tab.texts(css("nav b")).join("") == "––––––––"
-  expect tab.texts(css(".targets div")) == ["Head waiter 35.00"]
+  expect calendar_row(tab).join("") == "––––––––"
+  expect targets(tab) == ["Head waiter 35.00"]
   tab.key_down("up")
   wait(500ms)
   expect clock(tab) == "0.50"

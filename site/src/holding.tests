@@ -4,7 +4,7 @@ import random { Rng }
 import test_tabs { BrowserTab, css, role, wait }
 import ./playing/keyboard { quick_lap, skate_stretch }
 import ./playing/opening { open_mar_17 }
-import ./playing/reading { clock, color_of, headline, waiters_hair }
+import ./playing/reading { clock, drawn_place, headline, is_waiter_at }
 import ./rules/attempt { Attempt }
 import ./rules/season { Morning, Season }
 import ./rules/skater { Controls }
@@ -25,16 +25,12 @@ fn take_back_holding(key: Str, is_released: Bool) -> BrowserTab {
   tab
 }
 
-fn is_waiter_after(tab: BrowserTab, controls: Controls, ticks: Int) -> Bool {
+// Where the waiter should be drawn, after carrying on from that take-back.
+fn place_after(controls: Controls, ticks: Int) -> Vector {
   morning = Season(11).morning(4)
   var lap = quick_lap(25)
   for _ in 0..ticks { lap.advance(controls, morning) }
-  shows(tab, lap)
-}
-
-// The picture is a tick behind the clock.
-fn shows(tab: BrowserTab, lap: Attempt) -> Bool {
-  color_of(tab, lap.run.position_at(F64(lap.run.trail.size - 1))) == waiters_hair
+  drawn_place(lap.run)
 }
 
 test "a brake that's held through B brakes, unless it comes up in the pause" {
@@ -44,7 +40,7 @@ test "a brake that's held through B brakes, unless it comes up in the pause" {
   tab.key_down("left")
   wait(800ms)
   expect clock(tab) == "4.30"
-  expect is_waiter_after(tab, Controls { aim: pi, is_braking: not is_released }, 40)
+  expect is_waiter_at(tab, place_after(Controls { aim: pi, is_braking: not is_released }, 40))
 }
 
 test "an arrow that's held through B steers, unless it comes up in the pause" {
@@ -54,7 +50,8 @@ test "an arrow that's held through B steers, unless it comes up in the pause" {
   tab.key_down("left")
   wait(300ms)
   expect clock(tab) == "3.80"
-  expect is_waiter_after(tab, Controls { aim: if is_released { pi } else { -0.75 * pi } }, 15)
+  aim = if is_released { pi } else { -0.75 * pi }
+  expect is_waiter_at(tab, place_after(Controls { aim }, 15))
 }
 
 // What should be so. `fresh` has the keys that went down since the last B, P or R, and still are.
@@ -135,6 +132,7 @@ test "just the keys that are down count while skating, and just fresh steering s
       model.pass_frame()
     }
 
-    expect clock(tab) == seconds(model.lap.run.trail.size) and shows(tab, model.lap)
+    expect clock(tab) == seconds(model.lap.run.trail.size)
+    expect is_waiter_at(tab, drawn_place(model.lap.run))
   }
 }

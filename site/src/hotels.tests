@@ -1,6 +1,6 @@
 import test_tabs { BrowserTab, css, wait }
 import ./playing/opening { open_after, open_game, shrink_window }
-import ./playing/reading { clock, headline }
+import ./playing/reading { calendar_row, clock, headline, on_show, targets }
 import ./rules/liveliness { is_lively }
 import ./rules/season { Season }
 
@@ -13,14 +13,14 @@ test "each hotel has its own round, address and times" {
   tab.click("Go there")
   rooms = Season(77).morning(0).round.stops.map(stop => "{stop.guest.room.number}")
   expect tab.texts(css(".ticket b"))[..5] == rooms
-  expect tab.address().ends_with("?hotel=77") and tab.texts(css("nav b"))[0] == "–"
+  expect tab.address().ends_with("?hotel=77") and calendar_row(tab)[0] == "–"
 
   tab.visit("/")
   tab.click("Hotel No. 77")
   tab.type("Hotel number", "11")
   tab.click("Go there")
-  expect tab.texts(css("nav b"))[0] == "31.26"
-  expect tab.texts(css("nav [aria-current] small")) == ["Mar 14"]
+  expect calendar_row(tab)[0] == "31.26"
+  expect on_show(tab) == "Mar 14"
 }
 
 test "a link opens its hotel, and a bad link opens the usual one" {
@@ -63,5 +63,5 @@ test "a typed number opens a hotel that isn't lively" {
   tab.click("Hotel No. 11")
   tab.type("Hotel number", "8")
   tab.click("Go there")
-  expect tab.is_visible("Hotel No. 8") and tab.texts(css(".targets div")) == ["Head waiter 28.42"]
+  expect tab.is_visible("Hotel No. 8") and targets(tab) == ["Head waiter 28.42"]
 }

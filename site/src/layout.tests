@@ -18,9 +18,23 @@ fn is_inside(inner: BoundingBox, outer: BoundingBox) -> Bool {
     and inner.y + inner.height <= outer.y + outer.height
 }
 
+fn screen_of(width: Int, height: Int) -> BoundingBox {
+  BoundingBox { x: 0.0, y: 0.0, width: F64(width), height: F64(height) }
+}
+
+fn expect_apart(parts: [BoundingBox]) {
+  for part in parts { expect parts.count(it => it.overlaps(part)) == 1 }
+}
+
+fn expect_inside_and_apart(tab: BrowserTab, selector: Str, outer: BoundingBox) {
+  parts = tab.bounding_boxes(css(selector))
+  for part in parts { expect is_inside(part, outer) }
+  expect_apart(parts)
+}
+
 fn expect_room_to_skate(width: Int, height: Int, mornings_served: Int, progress: Str) {
   tab = open_phone(width, height, wide_times(mornings_served))
-  screen = BoundingBox { x: 0.0, y: 0.0, width: F64(width), height: F64(height) }
+  screen = screen_of(width, height)
   rink = tab.bounding_box(css("canvas"))
   expect rink.height >= 260.0 and is_inside(rink, screen)
   covers = tab.bounding_boxes(css("header, .prompt, .caption, aside"))
@@ -59,15 +73,12 @@ test "every control is within reach on a phone on its side" {
   set_time_limit(5m)
   (width, height) = any_phone()
   tab = open_phone(width, height, wide_times(8))
-  screen = BoundingBox { x: 0.0, y: 0.0, width: F64(width), height: F64(height) }
+  screen = screen_of(width, height)
   for choice in ["Spring", "Mar 16 100.00"] {
     tab.tap(choice)
     expect tab.bounding_box(css("canvas")).height >= 260.0
     expect not tab.overflows_horizontally(css("html, aside, nav button"))
-    controls = tab.bounding_boxes(css(":is(header, .caption) :is(button, input)"))
-    for control in controls {
-      expect is_inside(control, screen) and controls.count(it => it.overlaps(control)) == 1
-    }
+    expect_inside_and_apart(tab, ":is(header, .caption) :is(button, input)", screen)
   }
 
   tab.scroll_by(css("aside"), 0.0, 1000.0)
@@ -85,21 +96,10 @@ test "every control is within reach on a phone on its side" {
 // A phone that's upright may be scrolled, but one on its side has all of this in view at once.
 fn expect_challenge_to_fit(tab: BrowserTab, width: Int, height: Int) {
   tab.resize(width, height)
-  page = BoundingBox {
-    x: 0.0,
-    y: 0.0,
-    width: F64(width),
-    height: F64(if width < height { 9999 } else { height }),
-  }
-
+  page = screen_of(width, if width < height { 9999 } else { height })
   expect not tab.overflows_horizontally(css("html, .caption, .caption *, aside, .lead, dt"))
-  parts = tab.bounding_boxes(css("header, canvas, .caption :is(h2, p, button), [role=timer]"))
-  for part in parts {
-    expect is_inside(part, page) and parts.count(it => it.overlaps(part)) == 1
-  }
-
-  figures = tab.bounding_boxes(css("[role=timer], .lead, .targets > div, .ticket"))
-  for figure in figures { expect figures.count(it => it.overlaps(figure)) == 1 }
+  expect_inside_and_apart(tab, "header, canvas, .caption :is(h2, p, button), [role=timer]", page)
+  expect_apart(tab.bounding_boxes(css("[role=timer], .lead, .targets > div, .ticket")))
   expect tab.is_visible("Leave the challenge") and tab.bounding_box(css("canvas")).height >= 260.0
 }
 
@@ -127,7 +127,7 @@ test "Back 2 s is in view on a phone either way up, and a second tap finds it in
   (is_challenge, (width, height)) = (each(true, false), each((390, 800), (800, 380)))
   tab = open_phone(width, height, wide_times(4))
   if is_challenge { follow(tab, link_to(his_run(4), "W".repeat(20))) }
-  screen = BoundingBox { x: 0.0, y: 0.0, width: F64(width), height: F64(height) }
+  screen = screen_of(width, height)
   skate_stretch(tab, 0, to: 30)
   button = tab.bounding_box("Back 2 s")
   for shown in ["3.00", "2.00"] {
@@ -165,12 +165,7 @@ test "a link can be written and copied on a phone either way up" {
   tab.tap("Challenge a friend")
   tab.type("Your name", "W".repeat(20))
   tab.tap("Copy link")
-  screen = BoundingBox { x: 0.0, y: 0.0, width: F64(width), height: F64(height) }
-  parts = tab.bounding_boxes(css("dialog :is(h2, p, input, button)"))
-  for part in parts {
-    expect is_inside(part, screen) and parts.count(it => it.overlaps(part)) == 1
-  }
-
+  expect_inside_and_apart(tab, "dialog :is(h2, p, input, button)", screen_of(width, height))
   expect tab.is_visible("Copied.")
 }
 
@@ -180,7 +175,7 @@ test "the whole clock is in view during a challenge at 320 by 640" {
   expect headline(tab) == "Anonymous challenges you: 25.66 s on Mar 17"
   tab.key_down("up")
   wait(500ms)
-  screen = BoundingBox { x: 0.0, y: 0.0, width: 320.0, height: 640.0 }
+  screen = screen_of(320, 640)
   for target in [role(:timer), "Back 2 s"] { expect is_inside(tab.bounding_box(target), screen) }
   expect_challenge_to_fit(tab, 320, 640)
 }
@@ -220,12 +215,9 @@ test "in any window a run has as much rink as before it, and its clock and butto
     if is_paused { tab.press("p") }
     for i, (width, height) in window_sizes() {
       tab.resize(width, height)
-      screen = BoundingBox { x: 0.0, y: 0.0, width: F64(width), height: F64(height) }
+      screen = screen_of(width, height)
       expect is_inside(rinks[i], tab.bounding_box(css("canvas")))
-      parts = tab.bounding_boxes(css("canvas, .caption :is(h2, p, button), [role=timer]"))
-      for part in parts {
-        expect is_inside(part, screen) and parts.count(it => it.overlaps(part)) == 1
-      }
+      expect_inside_and_apart(tab, "canvas, .caption :is(h2, p, button), [role=timer]", screen)
     }
   }
 }

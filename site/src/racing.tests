@@ -5,7 +5,7 @@ import ./playing/links {
   copy_challenge, follow, his_run, link_to, wandas_headline, wandas_link, without_site,
 }
 import ./playing/opening { open_after, open_game, open_mar_17, prepare_to_skate }
-import ./playing/reading { clock, color_of, headline, on_show, times }
+import ./playing/reading { clock, color_of, headline, lead, on_show, targets, times }
 import ./playing/saved_runs { erase_runs, key_of, save_the_old_way }
 import ./rules/run { Mark }
 import ./rules/sample_runs { book_after, every_other, run_taking }
@@ -22,8 +22,6 @@ const locked: List<Text> = [
 const damaged: List<Text> = ["This challenge link is damaged"]
 
 fn warnings(tab: BrowserTab) -> List<Text> { tab.texts(css(".warning")) }
-
-fn targets(tab: BrowserTab) -> List<Text> { tab.texts(css(".targets div")) }
 
 fn outcome(tab: BrowserTab) -> Text { tab.texts(css(".caption h2, .verdict, .lead")).join(" / ") }
 
@@ -80,9 +78,7 @@ test "a locked morning is timed and has a winner, but nothing is saved or opened
   tab = open_game(address: wandas_link())
   prepare_to_skate(tab)
   skate_quickly(tab, 0, () => {
-    if clock(tab) == "4.40" {
-      expect tab.texts(css(".lead")) == ["0.50 s behind Wanda Sharp"]
-    }
+    if clock(tab) == "4.40" { expect lead(tab) == "0.50 s behind Wanda Sharp" }
   })
 
   expect outcome(tab) == "Served in 24.66 s ★★★ / You win / 1.00 s ahead of Wanda Sharp"
@@ -135,7 +131,7 @@ test "a challenger has the same rooms to serve, and stays when the saved runs ar
   follow(tab, link_to(his_run(3), "Wanda Sharp"))
   prepare_to_skate(tab)
   run = skate_round(tab, Season(11).morning(3))
-  expect clock(tab) == "26.28" and tab.texts(css(".lead")) == ["1.68 s behind Wanda Sharp"]
+  expect clock(tab) == "26.28" and lead(tab) == "1.68 s behind Wanda Sharp"
   erase_runs(tab, [0, 1, 2])
   tab.store_file(key_of(Season(11).morning(3), run), none)
   wait(300ms)

@@ -1,9 +1,9 @@
-import test_tabs { css, wait }
+import test_tabs { wait }
 import ./draw/routes
 import ./playing/keyboard { skate_round }
 import ./playing/links { follow, his_run, link_to }
 import ./playing/opening { open_after, open_game, open_with_runs, shrink_window }
-import ./playing/reading { clock, color_of }
+import ./playing/reading { clock, color_of, lead, targets }
 import ./rules/season { Season }
 import ./rules/vector { Vector }
 import ./wording { seconds }
@@ -13,12 +13,11 @@ with test_tabs
 test "the times to beat are yesterday's, the head waiter's and the player's best" {
   (tab, season) = (open_after([1563, 1400]), Season(11))
   pars = [0, 1, 2].map(day => seconds(head_waiter.skate_round(season.morning(day)).trail.size))
-  expect tab.texts(css(".targets div")) == ["Yesterday 28.00", "Head waiter {pars[2]}"]
+  expect targets(tab) == ["Yesterday 28.00", "Head waiter {pars[2]}"]
   tab.click("Mar 14 28.00")
-  expect tab.texts(css(".targets div"))
-    == ["Yesterday 31.26", "Head waiter {pars[1]}", "Your best 28.00"]
+  expect targets(tab) == ["Yesterday 31.26", "Head waiter {pars[1]}", "Your best 28.00"]
   tab.click("Mar 13 31.26")
-  expect tab.texts(css(".targets div")) == ["Head waiter {pars[0]}", "Your best 31.26"]
+  expect targets(tab) == ["Head waiter {pars[0]}", "Your best 31.26"]
 }
 
 test "the ghost is where yesterday's run was at the same time" {
@@ -83,5 +82,5 @@ test "on the morning that a guest thaws out, the finish says that the ghost had 
   shrink_window(tab)
   _ = skate_round(tab, Season(11).morning(3))
   expect clock(tab) == "26.28"
-  expect tab.texts(css(".lead")) == ["2.86 s ahead of the ghost, who had one room fewer"]
+  expect lead(tab) == "2.86 s ahead of the ghost, who had one room fewer"
 }

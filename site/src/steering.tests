@@ -2,7 +2,7 @@ import math { pi }
 import test_tabs { becomes_true, css, role, wait }
 import ./playing/keyboard { Player }
 import ./playing/opening { open_after, open_game, shrink_window }
-import ./playing/reading { clock, color_of, headline, pixel_of, waiters_hair }
+import ./playing/reading { clock, color_of, headline, is_waiter_at, on_show, pixel_of }
 import ./rules/attempt { Attempt }
 import ./rules/season { Morning, Season }
 
@@ -91,7 +91,7 @@ test "Space that's held as a run starts or carries on only brakes, whichever con
   tab.key_down("space")
   tab.key_down("down")
   skate_along(edit lap, morning, Controls { aim: pi / 2.0, is_braking: true })
-  expect color_of(tab, lap.skater.position) == waiters_hair
+  expect is_waiter_at(tab, lap.skater.position)
   tab.key_up("space")
   skate_along(edit lap, morning, Controls { aim: pi / 2.0 })
   expect clock(tab) == if is_paused { "1.50" } else { "1.00" }
@@ -117,7 +117,7 @@ test "once a run has begun, no stray key presses the button that led to it, or s
 test "between runs, Space still presses the button that has the focus" {
   tab = open_after([1563])
   tab.press_in("Mar 13 31.26", "space")
-  expect tab.texts(css("nav [aria-current] small")) == ["Mar 13"]
+  expect on_show(tab) == "Mar 13"
   tab.key_down("up")
   wait(500ms)
   tab.press("p")

@@ -3,14 +3,9 @@ import test_tabs { BrowserTab, css, role, wait }
 import ./playing/keyboard { quick_place, skate_stretch }
 import ./playing/links { copy_challenge, follow, his_run, wandas_link, without_site }
 import ./playing/opening { open_game, open_mar_17, prepare_to_skate }
-import ./playing/reading { clock, color_of, headline, times, waiters_hair }
+import ./playing/reading { clock, color_of, headline, is_waiter_at, lead, times }
 
 with test_tabs
-
-fn is_waiter_at(tab: BrowserTab, tenths: Int) -> Bool {
-  wait(100ms)
-  color_of(tab, quick_place(tenths)) == waiters_hair
-}
 
 fn penalties(tab: BrowserTab) -> List<Text> {
   tab.texts(css(".caption p")).filter(line => line.contains("penalties"))
@@ -29,9 +24,9 @@ test "B takes the waiter and the tracks back two seconds, and the game waits" {
   tab.key_down("up")
   tab.press("b")
   tab.key_repeat("up")
-  for delay in [0s, 10s] {
+  for delay in [100ms, 10.1s] {
     wait(delay)
-    expect is_waiter_at(tab, 10) and clock(tab) == "2.00" and headline(tab) == "Paused"
+    expect is_waiter_at(tab, quick_place(10)) and clock(tab) == "2.00" and headline(tab) == "Paused"
     expect places[1..].map(place => color_of(tab, place)) == bare[1..]
     expect color_of(tab, places[0]) != bare[0]
   }
@@ -61,7 +56,8 @@ test "each press costs a second, until the waiter is back at the start" {
   skate_stretch(tab, 0, to: 42)
   for (shown, tenths) in [("3.20", 22), ("2.20", 2), ("3.00", 0), ("3.00", 0)] {
     tab.press("b")
-    expect is_waiter_at(tab, tenths) and clock(tab) == shown
+    wait(100ms)
+    expect is_waiter_at(tab, quick_place(tenths)) and clock(tab) == shown
   }
 
   prepare_to_skate(tab)
@@ -78,7 +74,8 @@ test "a second take-back skips over the first one's penalty" {
   skate_stretch(tab, 10, to: 25)
   expect clock(tab) == "3.50"
   tab.press("b")
-  expect is_waiter_at(tab, 5) and clock(tab) == "2.50"
+  wait(100ms)
+  expect is_waiter_at(tab, quick_place(5)) and clock(tab) == "2.50"
 }
 
 test "a delivery that's taken back returns to the ticket, and an earlier one keeps its time" {
@@ -158,7 +155,7 @@ test "a challenger's ghost keeps to the clock, and the gaps include the penalty"
 
   prepare_to_skate(tab)
   skate_stretch(tab, 10, to: 44)
-  expect tab.texts(css(".lead")) == ["1.50 s behind Wanda Sharp"]
+  expect lead(tab) == "1.50 s behind Wanda Sharp"
   skate_stretch(tab, 44)
   expect tab.texts(css(".verdict")) == ["A dead heat"]
   expect penalties(tab) == ["Includes 1 s of penalties"]

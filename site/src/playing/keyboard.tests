@@ -18,8 +18,7 @@ pub fn Player.new(morning: Morning) -> Player {
 // Holds the keys for the next tenth of a second, and moves the copy on by that much.
 pub fn Player.steer(edit self, tab: BrowserTab) {
   wanted = @pilot.steer(@lap, @morning.round.obstacles)
-  exact = Vector.at_angle(((wanted.aim else 0.0) * 4.0 / pi).round() * pi / 4.0)
-  way = Vector(exact.x.round() + 0.0, exact.y.round() + 0.0)
+  way = way_of(((wanted.aim else 0.0) * 4.0 / pi).round().to_int() else panic("an aim is finite"))
   @hold(tab, keys_for(way, wanted.is_braking))
   for _ in 0..5 {
     @lap.advance(Controls { ..wanted, aim: way.angle() }, @morning)
@@ -106,6 +105,7 @@ pub fn quick_lap(tenths: Int) -> Attempt {
   lap
 }
 
+// The keys' direction that's some eighths of a turn from the east.
 fn way_of(eighths: Int) -> Vector {
   exact = Vector.at_angle(F64(eighths) * pi / 4.0)
   Vector(exact.x.round() + 0.0, exact.y.round() + 0.0)
