@@ -1,5 +1,6 @@
 import test_tabs { BrowserTab, css, wait }
-import ./playing/opening { open_after, open_with_runs }
+import ./playing/links { his_run }
+import ./playing/opening { open_after, open_with_runs, shrink_window }
 import ./playing/reading { color_of, headline }
 import ./rules/run { Mark }
 import ./rules/season { Season }
@@ -65,4 +66,29 @@ test "the time lapse adds each day's route as the ice melts" {
   expect days_drawn(tab).size == 8
   tab.click("Replay")
   expect days_drawn(tab).is_empty()
+}
+
+// The button's label, and the date that the time lapse has reached.
+fn playback(tab: BrowserTab) -> Text { tab.texts(css(".playback :is(button, b)")).join(" / ") }
+
+test "the time lapse can be paused and played to its end, and the results sorted by time" {
+  set_time_limit(5m)
+  tab = open_with_runs(List.filled_by(morning_count, day => his_run(day)))
+  shrink_window(tab)
+  expect tab.texts(css(".results h2")) == ["Your season: 206.08 s"]
+  tab.click("Spring")
+  wait(6s)
+  expect playback(tab) == "Pause / Mar 15"
+  tab.click("Pause")
+  wait(5s)
+  expect playback(tab) == "Play / Mar 15"
+  tab.click("Play")
+  wait(13s)
+  expect playback(tab) == "Pause / Mar 20"
+  wait(2s)
+  expect playback(tab) == "Replay / Mar 20"
+
+  tab.click("Time")
+  expect tab.texts(css(".results .time")).join(" ")
+    == "18.80 19.44 22.52 24.60 25.66 29.14 30.92 35.00"
 }

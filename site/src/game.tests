@@ -45,3 +45,18 @@ test "whatever the page is doing, it leaves what's on show just when that's no l
     expect (on_show(tab), headline(tab)) == before
   }
 }
+
+test "P and B leave the night alone, and R ends it at once" {
+  tab = open_after(List.filled(8, 100))
+  tab.click("Mar 13 2.00")
+  tab.click("Next morning")
+  wait(500ms)
+  for key in ["p", "b"] {
+    tab.press(key)
+    wait(100ms)
+    expect headline(tab) == "Drip, drip, drip…"
+  }
+
+  tab.press("r")
+  expect headline(tab) == "Mar 14: 91% of the ice is left" and clock(tab) == "0.00"
+}

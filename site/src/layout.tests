@@ -1,6 +1,6 @@
 import test_tabs { BoundingBox, BrowserTab, css, role, wait }
 import ./playing/keyboard { skate_quickly, skate_stretch }
-import ./playing/links { follow, his_run, link_to }
+import ./playing/links { follow, his_run, link_to, wandas_link }
 import ./playing/opening { open_after, open_mar_17, open_phone, open_with_runs }
 import ./playing/reading { clock, headline, pixel_of }
 import ./rules/season { Season }
@@ -219,5 +219,25 @@ test "in any window a run has as much rink as before it, and its clock and butto
       expect is_inside(rinks[i], tab.bounding_box(css("canvas")))
       expect_inside_and_apart(tab, "canvas, .caption :is(h2, p, button), [role=timer]", screen)
     }
+  }
+}
+
+test "a paused run's advice shows just where there's room for it beside the buttons" {
+  set_time_limit(2m)
+  (tab, is_challenge) = (open_mar_17(), each(false, true))
+  if is_challenge { follow(tab, wandas_link()) }
+  tab.key_down("up")
+  wait(500ms)
+  tab.press("p")
+  for (width, height, is_shown) in [
+    (1280, 700, true),
+    (1000, 700, not is_challenge),
+    (860, 700, false),
+    (390, 800, true),
+    (390, 667, not is_challenge),
+    (800, 380, true),
+  ] {
+    tab.resize(width, height)
+    expect (width, height, tab.is_visible("Steer to carry on.")) == (width, height, is_shown)
   }
 }

@@ -105,6 +105,21 @@ test "a locked morning is timed and has a winner, but nothing is saved or opened
   expect headline(tab) == "Anonymous challenges you: 24.66 s on Mar 17"
 }
 
+test "the best run of a locked morning improves, and is forgotten when another link is followed" {
+  set_time_limit(10m)
+  tab = open_game(address: wandas_link())
+  prepare_to_skate(tab)
+  skate_quickly(tab, 2, () => {})
+  expect warnings(tab) == locked and targets(tab).last() == "Your best 26.66"
+  tab.click("Start over")
+  skate_quickly(tab, 0, () => {})
+  expect targets(tab).last() == "Your best 24.66" and tab.is_visible("Challenge a friend")
+
+  follow(tab, link_to(his_run(4), "Al"))
+  expect targets(tab) == ["Al 25.66", "Head waiter 25.66"]
+  expect not tab.is_visible("Challenge a friend")
+}
+
 test "on an open morning the player's own run counts, and is tomorrow's ghost" {
   set_time_limit(10m)
   tab = open_mar_17()
@@ -239,4 +254,15 @@ test "a damaged link says so over the time lapse too" {
   tab = open_after(List.filled(8, 100))
   follow(tab, "/?hotel=11#challenge=")
   expect warnings(tab) == damaged and headline(tab) == "Closed for the season"
+}
+
+test "the notice of a damaged link outlasts R, and goes when a morning is chosen" {
+  tab = open_after([1563])
+  follow(tab, "/?hotel=11#challenge=")
+  expect warnings(tab) == damaged
+  tab.press("r")
+  wait(100ms)
+  expect warnings(tab) == damaged
+  tab.click("Mar 13 31.26")
+  expect warnings(tab).is_empty()
 }

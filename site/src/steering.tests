@@ -1,8 +1,8 @@
 import math { pi }
 import test_tabs { becomes_true, css, role, wait }
 import ./playing/keyboard { Player }
-import ./playing/opening { open_after, open_game, shrink_window }
-import ./playing/reading { clock, color_of, headline, is_waiter_at, on_show, pixel_of }
+import ./playing/opening { open_after, open_game, open_mar_17, shrink_window }
+import ./playing/reading { clock, color_of, drawn_place, headline, is_waiter_at, on_show, pixel_of }
 import ./rules/attempt { Attempt }
 import ./rules/season { Morning, Season }
 
@@ -18,6 +18,24 @@ test "the waiter skates to a pointer that's held down, and not to one that hover
   tab.pointer_down()
   wait(3s)
   expect clock(tab) == "3.00" and color_of(tab, door) != bare
+}
+
+test "an arrow that's pressed with Ctrl doesn't steer, and the mouse overrules one that does" {
+  (tab, morning) = (open_mar_17(), Season(11).morning(4))
+  for key in ["ctrl", "up"] { tab.key_down(key) }
+  wait(500ms)
+  expect clock(tab) == "0.00"
+  for key in ["up", "ctrl"] { tab.key_up(key) }
+
+  start = morning.round.kitchen.center()
+  pixel = pixel_of(tab, start + Vector(0.0, 20.0))
+  tab.point_at(css("canvas"), pixel.x, pixel.y)
+  tab.key_down("up")
+  tab.pointer_down()
+  var lap = Attempt(morning)
+  skate_along(edit lap, morning, Controls { aim: pi / 2.0 })
+  place = drawn_place(lap.run)
+  expect clock(tab) == "0.50" and is_waiter_at(tab, place) and place.y > start.y + 1.0
 }
 
 test "a finger has to slide to start a run, and a canceled touch lets go" {

@@ -186,3 +186,36 @@ test "wherever a charge at a tight gap ends, the keys lead back to the kitchen" 
     }
   }
 }
+
+// The clock in ticks, and the skater's place to two decimals.
+fn moment(lap: Attempt) -> Text {
+  "{lap.run.trail.size}: {lap.skater.position.x.to_fixed(2)}, {lap.skater.position.y.to_fixed(2)}"
+}
+
+// Holds Down for two seconds, and returns the moments at which that wasn't left to the skates.
+fn back_out(edit lap: Attempt, morning: Morning) -> List<Text> {
+  controls = Controls { aim: math.pi / 2.0 }
+  var steps = List<Text>()
+  for _ in 0..100 {
+    var plain = copy lap.skater
+    plain.skate(controls, morning.round.obstacles, morning.puddles)
+    lap.advance(controls, morning)
+    if lap.skater == plain { continue }
+    expect lap.skater.speed() == 0.0
+    steps.push(moment(lap))
+  }
+
+  steps
+}
+
+test "one step frees a skater who's wedged by a stove, and does so again after a take-back" {
+  morning = Season(542).morning(3)
+  var lap = Attempt(morning)
+  hold(edit lap, morning, math.pi / 4.0, 35)
+  hold(edit lap, morning, -math.pi / 2.0, 55)
+  expect moment(lap) == "90: 27.53, 58.74"
+  expect back_out(edit lap, morning) == ["126: 27.52, 60.21"] and moment(lap) == "190: 25.12, 68.59"
+
+  expect lap.take_back() and moment(lap) == "140: 27.53, 58.74"
+  expect back_out(edit lap, morning) == ["176: 27.52, 60.21"] and moment(lap) == "240: 25.12, 68.59"
+}
