@@ -8,7 +8,7 @@ import ./game
 import ./hotels { HotelChooser }
 import ./keys { commands, shortcut_for }
 import ./rink { Rink }
-import ./rivals
+import ./runs_to_beat
 import ./sounds { SoundButton }
 import ./steering
 import ./ticket { Stopwatch, Ticket }
@@ -28,7 +28,7 @@ fn press(key: KeyEvent) {
     some(:start_over) => game.start_over()
     some(:pause) => game.pause()
     some(:take_back) => game.take_back()
-    some(:hint) => rivals.toggle_hint()
+    some(:hint) => runs_to_beat.toggle_hint()
     none => steering.press(key, game.phase == :skating)
   }
 }
@@ -89,8 +89,8 @@ view Duties() {
     <input
       type="checkbox"
       role="switch"
-      checked={rivals.shows_hint}
-      on.change={rivals.toggle_hint()}
+      checked={runs_to_beat.shows_hint}
+      on.change={runs_to_beat.toggle_hint()}
     />
     "Show the head waiter’s line"
   </label>

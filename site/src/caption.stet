@@ -1,12 +1,12 @@
 // The bar under the hotel, which says what's happening and what to do next.
 import ./career
 import ./closing { Playback }
+import ./current_challenge
 import ./game
-import ./racing
-import ./rivals
 import ./rules/challenge { Challenge }
 import ./rules/rating
 import ./rules/thaw { last_day }
+import ./runs_to_beat
 import ./sending { ChallengeButton }
 import ./stars { Stars }
 import ./thumb_button { ThumbButton }
@@ -15,18 +15,20 @@ import ./wording { date, seconds, verdict }
 pub view Caption() {
   <div
     class="caption"
-    class.crowded={racing.current is not none}
+    class.crowded={current_challenge.is_on}
     class.running={game.phase is :skating | :paused}
   >
     <div role="status">
-      if racing.is_link_damaged { <p class="warning">"This challenge link is damaged"</p> }
+      if current_challenge.is_link_damaged {
+        <p class="warning">"This challenge link is damaged"</p>
+      }
       match game.phase {
         :loading => {}
         :night => {
           <h2>"Drip, drip, drip…"</h2>
           <p>"The sun works on the walls all day, and the stoves all night."</p>
         }
-        :ready if racing.current is some(rival) => <Invitation rival={rival}/>
+        :ready if current_challenge.taken is some(rival) => <Invitation rival={rival}/>
         :ready if game.day == 0 => <Welcome/>
         :ready => <Briefing/>
         :skating => <Progress/>
@@ -42,9 +44,7 @@ pub view Caption() {
           </p>
         }
       }
-      if game.phase is :ready | :over
-          and racing.current is not none
-          and not career.is_open(game.day) {
+      if game.phase is :ready | :over and current_challenge.is_on and not career.is_open(game.day) {
         <p class="warning">
           "{date(game.day)} is still locked for you, so this run won’t count toward your season."
         </p>
@@ -70,10 +70,10 @@ view Buttons() {
       if game.day == last_day { "Close the hotel" } else { "Next morning" }
     </ThumbButton>
   }
-  if game.phase is :ready | :over and rivals.own_best is some(best) {
+  if game.phase is :ready | :over and runs_to_beat.own_best is some(best) {
     <ChallengeButton key={game.day} best={best}/>
   }
-  if racing.current is not none {
+  if current_challenge.is_on {
     <ThumbButton on.press={game.pick_up_season()}>"Leave the challenge"</ThumbButton>
   }
 }
@@ -125,9 +125,9 @@ view Progress() {
 
 view Outcome() {
   if game.lap.run.time() is some(ticks) {
-    stars = rating.stars(ticks, rivals.head_waiters_run)
+    stars = rating.stars(ticks, runs_to_beat.head_waiters_run)
     <h2>"Served in {seconds(ticks)} s " <Stars count={stars}/></h2>
-    if racing.current is some(rival) { <p class="verdict">{verdict(ticks, rival)}</p> }
+    if current_challenge.taken is some(rival) { <p class="verdict">{verdict(ticks, rival)}</p> }
     if game.lap.penalty_seconds > 0 { <p>"Includes {game.lap.penalty_seconds} s of penalties"</p> }
     <p>{review(stars)}</p>
   } else {

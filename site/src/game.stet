@@ -1,7 +1,7 @@
 // The state of play.
 import router
 import ./career
-import ./racing
+import ./current_challenge
 import ./rules/attempt { Attempt }
 import ./rules/challenge
 import ./rules/hotel { Seed }
@@ -20,7 +20,7 @@ pub live morning = career.mornings[@day]
 pub var lap = Attempt(@morning)
 
 tested claim @lap.run.is_of(@morning)
-tested claim racing.current is not some(rival) or rival.run.is_of(@morning)
+tested claim current_challenge.senders_run is not some(run) or run.is_of(@morning)
 
 // The part of a tick that has gone by since the last whole one.
 var spare_ticks = 0.0
@@ -43,7 +43,7 @@ task follow_address {
   open_address()
   loop {
     await Window.wait_for(["popstate"])
-    is_plain = racing.current is none and not challenge.is_in(router.fragment())
+    is_plain = not current_challenge.is_on and not challenge.is_in(router.fragment())
     is_on_show = @phase != :loading and career.linked_hotel() == career.season.building.seed
     if not (is_plain and is_on_show) { open_address() }
   }
@@ -59,14 +59,16 @@ action open_address() {
 
   // A link that names no hotel isn't judged on some other one's ice.
   is_here = career.linked_hotel() == career.season.building.seed
-  racing.take_up(if is_here { challenge.read(router.fragment(), career.mornings) } else { none })
-  @day = racing.current?.run.shift.day else return
+  current_challenge.take_up(
+    if is_here { challenge.read(router.fragment(), career.mornings) } else { none }
+  )
+  @day = current_challenge.senders_run?.shift.day else return
   start_over()
 }
 
 // Outside a challenge the address names just the hotel, so that it can be sent to a friend.
 task name_hotel_in_address {
-  run while @phase != :loading and racing.current is none
+  run while @phase != :loading and not current_challenge.is_on
   restart on career.season.building.seed
 
   router.replace("?hotel={career.season.building.seed}")
@@ -77,7 +79,7 @@ task leave_what_is_locked {
   run while match @phase {
     :loading => false
     :closed => not career.is_complete
-    else => racing.current is none and not career.is_open(@day)
+    else => not current_challenge.is_on and not career.is_open(@day)
   }
 
   pick_up_season()
@@ -98,7 +100,7 @@ pub fn change_hotel(seed: Seed) {
 pub fn advance(milliseconds: F64, controls: Controls, is_steering_afresh: Bool) {
   if @phase is :ready | :paused and is_steering_afresh {
     @phase = :skating
-    racing.dismiss_notice()
+    current_challenge.dismiss_notice()
   }
 
   if @phase == :skating { skate(milliseconds, controls) }
@@ -116,7 +118,7 @@ fn skate(milliseconds: F64, controls: Controls) {
   if @lap.run.is_over() {
     @phase = :over
     career.hand_in(@morning, @lap.run)
-    racing.hand_in(@lap.run)
+    current_challenge.hand_in(@lap.run)
   }
 }
 
@@ -148,7 +150,7 @@ pub fn start_over() {
 
 pub fn go_to(chosen: Day) {
   if not career.is_open(chosen) { return }
-  racing.leave()
+  current_challenge.leave()
   @day = chosen
   start_over()
 }
@@ -165,7 +167,7 @@ pub fn move_on() {
 // Shows the time lapse, if every morning has been served.
 pub fn close_hotel() {
   if not career.is_complete { return }
-  racing.leave()
+  current_challenge.leave()
   @phase = :closed
   time_lapse.play_from_start()
 }

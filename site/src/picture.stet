@@ -2,6 +2,7 @@
 import browser
 import math { pi }
 import ./career
+import ./current_challenge
 import ./draw/camera { Camera }
 import ./draw/name_tag
 import ./draw/pen { Color, Pen, disc, ring }
@@ -10,7 +11,7 @@ import ./draw/signs
 import ./draw/spray { Spray }
 import ./draw/waiter { Pose }
 import ./game
-import ./rivals
+import ./runs_to_beat
 import ./steering
 import ./time_lapse
 
@@ -45,7 +46,10 @@ fn draw_morning(pen: Pen, camera: Camera, seconds: F64) {
   pen.global_alpha = 0.6
   waiter.draw(pen, ghost_pose(), waiter.ghostly)
   pen.global_alpha = 1
-  if rivals.challenger is some(name) { name_tag.draw(pen, camera, name, ghost_pose().position) }
+  if current_challenge.sender is some(name) {
+    name_tag.draw(pen, camera, name, ghost_pose().position)
+  }
+
   @spray.draw(pen)
   waiter.draw(pen, player_pose(), waiter.livery)
   draw_joystick(pen, camera)
@@ -59,23 +63,23 @@ fn draw_joystick(pen: Pen, camera: Camera) {
 }
 
 fn draw_lines(pen: Pen, seconds: F64) {
-  if rivals.dashed_run is some(rival) {
+  if runs_to_beat.dashed_run is some(rival) {
     opacity = if game.phase == :skating { 0.3 } else { 0.75 }
     routes.draw_dashed(pen, rival, seconds, Color(222.0, 208.0, 255.0).css(opacity))
   }
 
-  if rivals.shows_hint {
-    routes.draw_dashed(pen, rivals.head_waiters_run, seconds, "#ffcd5c")
+  if runs_to_beat.shows_hint {
+    routes.draw_dashed(pen, runs_to_beat.head_waiters_run, seconds, "#ffcd5c")
   }
 
   routes.draw(pen, game.lap.run, game.shown_ticks, 0.3, "rgb(235 250 255 / 0.55)")
 }
 
 fn ghost_pose() -> Pose {
-  ticks = min(game.shown_ticks, F64(rivals.ghost.trail.size))
+  ticks = min(game.shown_ticks, F64(runs_to_beat.ghost.trail.size))
   Pose {
-    position: rivals.ghost.position_at(ticks),
-    heading: rivals.ghost.heading_at(ticks),
+    position: runs_to_beat.ghost.position_at(ticks),
+    heading: runs_to_beat.ghost.heading_at(ticks),
     stride: (ticks / 5.0).sin(),
   }
 }

@@ -1,26 +1,29 @@
 // The kitchen's ticket, which lists the round, and the clock above it.
 import icons { Icon }
+import ./current_challenge
 import ./game
-import ./rivals
 import ./rules/rating
+import ./runs_to_beat
 import ./wording { seconds, standing, the_ghost }
 
 pub view Stopwatch() {
-  live behind = rating.ticks_behind(game.lap.run, rivals.ghost)
+  live behind = rating.ticks_behind(game.lap.run, runs_to_beat.ghost)
 
   <div class="stopwatch">
     <p role="timer" aria-label="Your time">{seconds(game.lap.run.trail.size)}</p>
     <p class="lead" class.ahead={(@behind else 0) <= 0}>
-      if standing(game.lap.run, rivals.ghost, name: rivals.challenger else the_ghost)
+      if standing(game.lap.run, runs_to_beat.ghost, name: current_challenge.sender else the_ghost)
           is some(words) {
         {words}
       }
     </p>
     <dl class="targets">
-      if rivals.challenger is some(name) { <Target label={name} ticks={rivals.ghost.time()}/> }
-      <Target label="Yesterday" ticks={rivals.yesterdays_run?.time()}/>
-      <Target label="Head waiter" ticks={rivals.head_waiters_run.time()}/>
-      <Target label="Your best" ticks={rivals.own_best?.time()}/>
+      if current_challenge.sender is some(name) {
+        <Target label={name} ticks={runs_to_beat.ghost.time()}/>
+      }
+      <Target label="Yesterday" ticks={runs_to_beat.yesterdays_run?.time()}/>
+      <Target label="Head waiter" ticks={runs_to_beat.head_waiters_run.time()}/>
+      <Target label="Your best" ticks={runs_to_beat.own_best?.time()}/>
     </dl>
   </div>
 }

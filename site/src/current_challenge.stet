@@ -2,24 +2,27 @@
 import ./rules/challenge { Challenge }
 import ./rules/run { Run }
 
-pub var current: Challenge? = none
+pub var taken: Challenge? = none
+pub live is_on = @taken is not none
+pub live sender: Text? = @taken?.sender()
+pub live senders_run: Run? = @taken?.run
 
 // The player's best since they opened the link.
-pub var best: Run? = none
+pub var own_best: Run? = none
 
 // Whether the page has just refused a link.
 pub var is_link_damaged = false
 
 // `found` is none if the link was refused.
 pub fn take_up(found: Challenge?) {
-  @current = found
-  @best = none
+  @taken = found
+  @own_best = none
   @is_link_damaged = found is none
 }
 
 pub fn leave() {
-  @current = none
-  @best = none
+  @taken = none
+  @own_best = none
   dismiss_notice()
 }
 
@@ -27,6 +30,6 @@ pub fn dismiss_notice() { @is_link_damaged = false }
 
 pub fn hand_in(run: Run) {
   ticks = run.time() else return
-  if @current is none or (@best is some(earlier) and earlier.trail.size <= ticks) { return }
-  @best = run
+  if not @is_on or (@own_best is some(earlier) and earlier.trail.size <= ticks) { return }
+  @own_best = run
 }
