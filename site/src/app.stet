@@ -1,4 +1,5 @@
 import widgets/shortcuts
+import ./address  // Its tasks open the game.
 import ./archive
 import ./calendar { Calendar }
 import ./caption { Caption }

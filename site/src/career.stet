@@ -30,13 +30,16 @@ task read_again_on_return {
   }
 }
 
-pub fn linked_hotel() -> Seed? { Seed.of((router.query("hotel") else "").to_int() else 0) }
+fn linked_hotel() -> Seed? { Seed.of((router.query("hotel") else "").to_int() else 0) }
+
+pub fn is_at_linked_hotel() -> Bool { linked_hotel() == @season.building.seed }
 
 fn hotel_for_address() -> Seed {
   linked_hotel() else Seed.of(@last_hotel.value) else usual_hotel
 }
 
-pub fn follow_address() {
+// Opens the hotel that the address names, or else the one that the player last chose.
+pub fn open_hotel() {
   seed = hotel_for_address()
   if seed == @season.building.seed { await load() } else { await show(seed) }
 }

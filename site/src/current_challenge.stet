@@ -13,11 +13,10 @@ pub var own_best: Run? = none
 // Whether the page has just refused a link.
 pub var is_link_damaged = false
 
-// `found` is none if the link was refused.
-pub fn take_up(found: Challenge?) {
+pub fn take_up(found: Challenge) {
   @taken = found
   @own_best = none
-  @is_link_damaged = found is none
+  dismiss_notice()
 }
 
 pub fn leave() {
@@ -25,6 +24,8 @@ pub fn leave() {
   @own_best = none
   dismiss_notice()
 }
+
+pub fn refuse_link() { @is_link_damaged = true }
 
 pub fn dismiss_notice() { @is_link_damaged = false }
 

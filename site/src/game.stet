@@ -1,9 +1,8 @@
 // The state of play.
-import router
 import ./career
 import ./current_challenge
 import ./rules/attempt { Attempt }
-import ./rules/challenge
+import ./rules/challenge { Challenge }
 import ./rules/hotel { Seed }
 import ./rules/skater { Controls, ticks_per_second }
 import ./rules/thaw { Day, last_day }
@@ -38,42 +37,6 @@ pub live shown_days = if @phase == :closed {
   F64(@day) - @night_left
 }
 
-// The browser doesn't load the page again for Back, or for a link that differs only after its #.
-task follow_address {
-  open_address()
-  loop {
-    await Window.wait_for(["popstate"])
-    is_plain = not current_challenge.is_on and not challenge.is_in(router.fragment())
-    is_on_show = @phase != :loading and career.linked_hotel() == career.season.building.seed
-    if not (is_plain and is_on_show) { open_address() }
-  }
-}
-
-action open_address() {
-  restart if running
-
-  @phase = :loading
-  await career.follow_address()
-  pick_up_season()
-  if not challenge.is_in(router.fragment()) { return }
-
-  // A link that names no hotel isn't judged on some other one's ice.
-  is_here = career.linked_hotel() == career.season.building.seed
-  current_challenge.take_up(
-    if is_here { challenge.read(router.fragment(), career.mornings) } else { none }
-  )
-  @day = current_challenge.senders_run?.shift.day else return
-  start_over()
-}
-
-// Outside a challenge the address names just the hotel, so that it can be sent to a friend.
-task name_hotel_in_address {
-  run while @phase != :loading and not current_challenge.is_on
-  restart on career.season.building.seed
-
-  router.replace("?hotel={career.season.building.seed}")
-}
-
 // Runs can be erased while the page is open.
 task leave_what_is_locked {
   run while match @phase {
@@ -85,15 +48,24 @@ task leave_what_is_locked {
   pick_up_season()
 }
 
+pub fn begin_loading() { @phase = :loading }
+
 // Goes to the first morning that has no time, or to the time lapse if they all have one.
 pub fn pick_up_season() {
   go_to(min(career.records.size, last_day))
-  close_hotel()
+  if career.is_complete { close_hotel() }
 }
 
 pub fn change_hotel(seed: Seed) {
   await career.move_to(seed)
   pick_up_season()
+}
+
+// Goes to a challenge's morning, even if that's locked.
+pub fn take_up(found: Challenge) {
+  current_challenge.take_up(found)
+  @day = found.run.shift.day
+  start_over()
 }
 
 // The clock waits for the player to push off, both at the start and after a pause.
