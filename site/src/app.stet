@@ -75,7 +75,7 @@ view Workplace() {
   </header>
   <div class="stage">
     <Rink/>
-    if game.phase is :ready | :paused { <Prompt/> }
+    if game.is_waiting_for_push { <Prompt/> }
   </div>
   <Caption/>
   <aside>

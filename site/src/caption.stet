@@ -16,7 +16,7 @@ pub view Caption() {
   <div
     class="caption"
     class.crowded={current_challenge.is_on}
-    class.running={game.phase is :skating | :paused}
+    class.running={game.is_run_under_way}
   >
     <div role="status">
       if current_challenge.is_link_damaged {
@@ -44,7 +44,7 @@ pub view Caption() {
           </p>
         }
       }
-      if game.phase is :ready | :over and current_challenge.is_on and not career.is_open(game.day) {
+      if game.is_between_runs and current_challenge.is_on and not career.is_open(game.day) {
         <p class="warning">
           "{date(game.day)} is still locked for you, so this run won’t count toward your season."
         </p>
@@ -59,18 +59,18 @@ view Buttons() {
 
   // Pause keeps its place, or a second tap on "Back 2 s" could land on "Start over".
   if game.phase == :paused { <button class="spacer" disabled>"Pause"</button> }
-  if game.phase is :skating | :paused {
+  if game.is_run_under_way {
     <ThumbButton on.press={take_back()}>"Back 2 s"</ThumbButton>
   }
-  if game.phase is :skating | :paused | :over {
+  if game.is_run_under_way or game.phase == :over {
     <ThumbButton on.press={game.start_over()}>"Start over"</ThumbButton>
   }
-  if game.phase is :ready | :over and game.day < career.records.size {
+  if game.is_between_runs and game.day < career.records.size {
     <ThumbButton class="primary" autofocus={game.phase == :over} on.press={game.move_on()}>
       if game.day == last_day { "Close the hotel" } else { "Next morning" }
     </ThumbButton>
   }
-  if game.phase is :ready | :over and runs_to_beat.own_best is some(best) {
+  if game.is_between_runs and runs_to_beat.own_best is some(best) {
     <ChallengeButton key={game.day} best={best}/>
   }
   if current_challenge.is_on {

@@ -1,12 +1,13 @@
-// The state of play.
+// The state of play: the morning on show, the run on it, and each change of phase.
 import ./career
 import ./current_challenge
 import ./rules/attempt { Attempt }
 import ./rules/challenge { Challenge }
 import ./rules/hotel { Seed }
-import ./rules/skater { Controls, ticks_per_second }
+import ./rules/skater { Controls }
 import ./rules/thaw { Day, last_day }
 import ./steering
+import ./ticker
 import ./time_lapse
 
 const night_milliseconds = 2400.0
@@ -14,6 +15,12 @@ const night_milliseconds = 2400.0
 pub type Phase = loading | night | ready | skating | paused | over | closed
 
 pub var phase = Phase.loading
+pub live is_run_under_way = @phase is :skating | :paused
+pub live is_between_runs = @phase is :ready | :over
+
+// The clock waits for the player to push off, both at the start and after a pause.
+pub live is_waiting_for_push = @phase is :ready | :paused
+
 pub var day: Day = 0
 pub live morning = career.mornings[@day]
 pub var lap = Attempt(@morning)
@@ -21,14 +28,11 @@ pub var lap = Attempt(@morning)
 tested claim @lap.run.is_of(@morning)
 tested claim current_challenge.senders_run is not some(run) or run.is_of(@morning)
 
-// The part of a tick that has gone by since the last whole one.
-var spare_ticks = 0.0
-
 // The share of the night that's still to come.
 pub var night_left = 0.0
 
 // The moment of the run that's on the screen. It's between the last two ticks, so motion is smooth.
-pub live shown_ticks = F64(@lap.run.trail.size - 1) + @spare_ticks
+pub live shown_ticks = F64(@lap.run.trail.size - 1) + ticker.spare_ticks
 
 // The moment of the thaw that's on the screen.
 pub live shown_days = if @phase == :closed {
@@ -68,9 +72,8 @@ pub fn take_up(found: Challenge) {
   start_over()
 }
 
-// The clock waits for the player to push off, both at the start and after a pause.
 pub fn advance(milliseconds: F64, controls: Controls, is_steering_afresh: Bool) {
-  if @phase is :ready | :paused and is_steering_afresh {
+  if @is_waiting_for_push and is_steering_afresh {
     @phase = :skating
     current_challenge.dismiss_notice()
   }
@@ -81,12 +84,7 @@ pub fn advance(milliseconds: F64, controls: Controls, is_steering_afresh: Bool) 
 }
 
 fn skate(milliseconds: F64, controls: Controls) {
-  @spare_ticks += milliseconds * F64(ticks_per_second) / 1000.0
-  while @spare_ticks >= 1.0 {
-    @spare_ticks -= 1.0
-    @lap.advance(controls, @morning)
-  }
-
+  for _ in 0..ticker.advance(milliseconds) { @lap.advance(controls, @morning) }
   if @lap.run.is_over() {
     @phase = :over
     career.hand_in(@morning, @lap.run)
@@ -105,7 +103,7 @@ pub fn pause() {
 }
 
 pub fn take_back() {
-  if @phase is not :skating | :paused or not @lap.take_back() { return }
+  if not @is_run_under_way or not @lap.take_back() { return }
   pause()
 
   // The penalty can use up the last of the three minutes.
@@ -115,7 +113,7 @@ pub fn take_back() {
 pub fn start_over() {
   steering.interrupt()
   @lap = Attempt(@morning)
-  @spare_ticks = 0.0
+  ticker.reset()
   @night_left = 0.0
   @phase = :ready
 }

@@ -30,7 +30,7 @@ fn animate(canvas: HTMLCanvasElement) {
     // A hidden tab gets no frames, so a long gap counts as a short one.
     elapsed = min(now - last_frame, 100.0)
     last_frame = now
-    closeness = eased(closeness, if game.phase is :skating | :paused { 1.0 } else { 0.0 }, elapsed)
+    closeness = eased(closeness, if game.is_run_under_way { 1.0 } else { 0.0 }, elapsed)
     lens = Camera(fit(canvas), game.lap.run.position_at(game.shown_ticks), closeness)
     waiter = game.lap.skater
     game.advance(elapsed, steering.controls(waiter, lens), steering.is_fresh(waiter, lens))
