@@ -54,6 +54,31 @@ test "an arrow that's held through B steers, unless it comes up in the pause" {
   expect is_waiter_at(tab, place_after(Controls { aim }, 15))
 }
 
+test "after the tab is left, the brake's repeats hold it again, and an arrow's don't" {
+  (tab, key, morning) = (open_mar_17(), each("space", "right"), Season(11).morning(4))
+  tab.key_down(key)
+  tab.hide()
+  tab.show()
+  tab.key_repeat(key)
+  tab.key_down("down")
+  wait(500ms)
+  var lap = Attempt(morning)
+  for _ in 0..25 {
+    lap.advance(Controls { aim: pi / 2.0, is_braking: key == "space" }, morning)
+  }
+
+  expect clock(tab) == "0.50" and is_waiter_at(tab, drawn_place(lap.run))
+}
+
+test "after P, keys that were already down can't start a run, though there was none to pause" {
+  (tab, is_p_pressed) = (open_mar_17(), each(false, true))
+  for key in ["left", "right"] { tab.key_down(key) }
+  if is_p_pressed { tab.press("p") }
+  tab.key_up("left")
+  wait(500ms)
+  expect clock(tab) == if is_p_pressed { "0.00" } else { "0.50" }
+}
+
 // What should be so. `fresh` has the keys that went down since the last B, P or R, and still are.
 data Model {
   morning: Morning,
