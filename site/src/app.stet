@@ -27,10 +27,10 @@ fn press(key: KeyEvent) {
   if game.phase is :loading | :closed { return }
   match shortcut_for(key, edit @listener) {
     some(:start_over) => game.start_over()
-    some(:pause) => game.pause()
+    some(:pause) => game.halt()
     some(:take_back) => game.take_back()
     some(:hint) => runs_to_beat.toggle_hint()
-    none => steering.press(key, game.phase == :skating)
+    none => steering.press(key)
   }
 }
 
@@ -38,16 +38,9 @@ fn press(key: KeyEvent) {
 task pause_when_away {
   loop {
     await Window.wait_for(["blur", "pagehide", "visibilitychange"])
-    steering.let_go()
-    game.pause()
+    steering.forget_all_that_is_held()
+    game.halt()
   }
-}
-
-// A button that kept the focus could be pressed by the brake, and most of them end the run.
-task take_focus_for_run {
-  run while game.phase == :skating
-
-  Window.focus("game")
 }
 
 view Page() {

@@ -1,4 +1,5 @@
 // The bar under the hotel, which says what's happening and what to do next.
+import ./brake_guard
 import ./career
 import ./closing { Playback }
 import ./current_challenge
@@ -55,12 +56,19 @@ pub view Caption() {
 }
 
 view Buttons() {
-  if game.phase == :skating { <ThumbButton on.press={game.pause()}>"Pause"</ThumbButton> }
+  if game.phase == :skating { <ThumbButton on.press={game.halt()}>"Pause"</ThumbButton> }
 
   // Pause keeps its place, or a second tap on "Back 2 s" could land on "Start over".
   if game.phase == :paused { <button class="spacer" disabled>"Pause"</button> }
   if game.is_run_under_way {
-    <ThumbButton on.press={take_back()}>"Back 2 s"</ThumbButton>
+    <ThumbButton
+      on.press={
+        game.take_back()
+        brake_guard.take_focus()
+      }
+    >
+      "Back 2 s"
+    </ThumbButton>
   }
   if game.is_run_under_way or game.phase == :over {
     <ThumbButton on.press={game.start_over()}>"Start over"</ThumbButton>
@@ -76,12 +84,6 @@ view Buttons() {
   if current_challenge.is_on {
     <ThumbButton on.press={game.pick_up_season()}>"Leave the challenge"</ThumbButton>
   }
-}
-
-// If the button kept the focus, the brake could press it again.
-fn take_back() {
-  game.take_back()
-  Window.focus("game")
 }
 
 view Invitation(rival: Challenge) {

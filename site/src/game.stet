@@ -97,21 +97,23 @@ fn pass_night(milliseconds: F64) {
   if @night_left <= 0.0 { start_over() }
 }
 
-pub fn pause() {
-  steering.interrupt()
+// Keeps the waiter still until the player steers afresh. A run that's being skated is paused, and
+// one that's already waiting can't be set off by a key or a finger that's down now.
+pub fn halt() {
+  steering.forget_fresh_keys_and_grip()
   if @phase == :skating { @phase = :paused }
 }
 
 pub fn take_back() {
   if not @is_run_under_way or not @lap.take_back() { return }
-  pause()
+  halt()
 
   // The penalty can use up the last of the three minutes.
   if @lap.run.is_over() { @phase = :over }
 }
 
 pub fn start_over() {
-  steering.interrupt()
+  steering.forget_fresh_keys_and_grip()
   @lap = Attempt(@morning)
   ticker.reset()
   @night_left = 0.0

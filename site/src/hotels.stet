@@ -10,7 +10,7 @@ pub view HotelChooser() {
   var is_open = false
 
   fn open() {
-    game.pause()
+    game.halt()
     @is_open = true
   }
 

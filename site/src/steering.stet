@@ -1,4 +1,5 @@
 // Turns what the player is holding down into a skater's controls.
+import ./brake_guard
 import ./draw/camera { Camera }
 import ./rules/skater { Controls, Skater }
 import ./rules/vector { Vector }
@@ -27,35 +28,37 @@ const stick_slack = 8.0
 
 var held_keys = Set<Text>()
 
-// Those that went down after the last `interrupt`. Only they can start a run, or end a pause.
+// The direction keys that went down since the game last stopped the waiter. Only they can start a
+// run, or end a pause.
 var fresh_keys = Set<Text>()
-
-// Whether the browser has to ignore this press of Space. It brakes either way.
-var is_space_taken = false
 
 pub var grip: Grip? = none
 
-pub fn press(key: KeyEvent, is_skating: Bool) {
+pub fn press(key: KeyEvent) {
   move = move_for(key.code) else return
   if key.ctrl or key.alt or key.meta { return }
+  if move == :brake { press_brake(key) } else { press_direction(key) }
+}
 
-  // Between runs, a fresh press of Space is left for whichever button has the focus.
-  if move == :brake and (is_skating or key.target_is_self) { @is_space_taken = true }
-  if move != :brake or @is_space_taken { key.prevent_default() }
+// The page hears only the repeats of a key that went down elsewhere, as in another window. That's
+// enough for the brake, since it takes the waiter nowhere.
+fn press_brake(key: KeyEvent) {
+  brake_guard.hear_space_down(key)
+  @held_keys.add(key.code)
+}
 
-  if move == :brake or not key.repeat { @held_keys.add(key.code) }
-  if not key.repeat { @fresh_keys.add(key.code) }
+// A direction needs a press of its own, so a key that was held for something else never steers.
+fn press_direction(key: KeyEvent) {
+  key.prevent_default()
+  if key.repeat { return }
+  @held_keys.add(key.code)
+  @fresh_keys.add(key.code)
 }
 
 pub fn release(key: KeyEvent) {
   @held_keys.swap_remove(key.code)
   @fresh_keys.swap_remove(key.code)
-
-  // Some browsers click the focused button as Space comes up.
-  if move_for(key.code) == :brake and @is_space_taken {
-    key.prevent_default()
-    @is_space_taken = false
-  }
+  if move_for(key.code) == :brake { brake_guard.hear_space_up(key) }
 }
 
 pub fn grab(event: PointerEvent) {
@@ -81,16 +84,16 @@ pub fn lift(event: PointerEvent) {
 }
 
 // The player has to steer afresh to set off. Any keys that are still down count again after that.
-pub fn interrupt() {
+pub fn forget_fresh_keys_and_grip() {
   @fresh_keys = Set<Text>()
   @grip = none
 }
 
 // This is for when the page won't hear the keys come up.
-pub fn let_go() {
-  interrupt()
+pub fn forget_all_that_is_held() {
+  forget_fresh_keys_and_grip()
   @held_keys = Set<Text>()
-  @is_space_taken = false
+  brake_guard.forget_space()
 }
 
 pub fn is_fresh(waiter: Skater, camera: Camera) -> Bool {

@@ -16,7 +16,7 @@ pub view ThumbButton(on.press, children: view(), ...button) {
 
       // A lone finger's tap would go on to be a click as well.
       event.prevent_default()
-      steering.interrupt()
+      steering.forget_fresh_keys_and_grip()
       on.press()
     }
     ...
