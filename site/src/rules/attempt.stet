@@ -1,21 +1,19 @@
 // One try at a morning's round: a skater, and the referee who watches them.
-import math { pi }
+//
+// The claims write out their numbers, so that a slip in a constant can't move them. A second is 50
+// ticks, a take-back undoes 100, and a run lasts 180 seconds at most.
 import ./field { is_on_grid }
 import ./round { Round }
 import ./run { Mark, Run, completes }
 import ./season { Morning }
-import ./skater { Controls, Skater, radius, ticks_per_second, turn_between }
+import ./skater { Controls, Skater, ticks_per_second }
 import ./vector { Vector }
+import ./wedge { is_skated_or_stepped_out }
 
 const ticks_taken_back = 2 * ticks_per_second
 
-// A skater who has pushed one way for this many ticks, and stayed within this many cells, is
-// wedged.
-const wedged_ticks = 20
-const wedged_play = 0.25
-
 // The skater and the clock, as a tick of skating began.
-data Snapshot { skater: Skater, clock: Int }
+pub data Snapshot { skater: Skater, clock: Int }
 
 pub type Attempt {
   pub readonly skater: Skater,
@@ -64,11 +62,23 @@ pub fn Attempt.new(morning: Morning) -> Attempt {
 
   round = morning.round
   Attempt {
-    skater: Skater { position: round.kitchen.center(), heading: way_out(round) },
+    skater: Skater { position: round.kitchen.center(), heading: starting_heading(round) },
     run: Run(morning.shift, round.kitchen, round.spots()),
     penalty_seconds: 0,
     history: [],
   }
+}
+
+// The skater starts out facing a little way along the first guest's route.
+fn starting_heading(round: Round) -> F64 {
+  ahead = round.stops.first()?.route.get(8) else return 0.0
+  (ahead.center() - round.kitchen.center()).angle()
+}
+
+spec fn skated(before: Skater, controls: Controls, morning: Morning) -> Skater {
+  var after = before
+  after.skate(controls, morning.round.obstacles, morning.puddles)
+  after
 }
 
 // Moves on by one tick.
@@ -83,7 +93,7 @@ pub fn Attempt.advance(edit self, controls: Controls, morning: Morning) {
   claim if old @run.is_over() {
     identical(self, old self)
   } else {
-    is_next(@skater, skated(old @skater, controls, morning), @history)
+    is_skated_or_stepped_out(@skater, skated(old @skater, controls, morning), @history)
       and @run.trail == old @run.trail + [Mark.at(@skater.position)]
       and identical(
         @history,
@@ -96,37 +106,8 @@ pub fn Attempt.advance(edit self, controls: Controls, morning: Morning) {
   if @run.is_over() { return }
   @history.push(Snapshot { skater: @skater, clock: @run.trail.size })
   @skater.skate(controls, morning.round.obstacles, morning.puddles)
-  if way_back(@skater, @history) is some(place) {
-    @skater.position = place
-    @skater.velocity = Vector {}
-  }
-
+  wedge.step_out(edit @skater, @history)
   @run.advance(Mark.at(@skater.position))
-}
-
-// Speed can carry a skater into a gap that's too tight to push out of. So one who's wedged steps
-// back onto the earliest of their own tracks that's just ahead, which never takes them anywhere
-// new.
-fn way_back(skater: Skater, history: [Snapshot]) -> Vector? {
-  if not is_wedged(skater, history) { return none }
-  history.first_where(then => is_just_ahead(skater, then.skater.position))?.skater.position
-}
-
-fn is_wedged(skater: Skater, history: [Snapshot]) -> Bool {
-  skater.is_pushing
-    and history.size >= wedged_ticks
-    and history[history.size - wedged_ticks..].all(then => {
-      then.skater.is_pushing
-        and turn_between(then.skater.heading, skater.heading).abs() < 0.1
-        and then.skater.position.distance_to(skater.position) <= wedged_play
-    })
-}
-
-// Both ends of the step are a radius from any wall, so it's too short to cross one. The angle is
-// wide enough that one of the keys' eight directions always faces the place.
-fn is_just_ahead(skater: Skater, place: Vector) -> Bool {
-  wedged_play < skater.position.distance_to(place) < radius
-    and turn_between(skater.heading, (place - skater.position).angle()).abs() < pi / 6.0
 }
 
 // Takes back the last two seconds of skating, or as much as there is. Returns false if there's
@@ -189,28 +170,4 @@ fn stand_still(edit run: Run, position: Vector, until: Int) {
 
     run.advance(Mark.at(position))
   }
-}
-
-spec fn skated(before: Skater, controls: Controls, morning: Morning) -> Skater {
-  var after = before
-  after.skate(controls, morning.round.obstacles, morning.puddles)
-  after
-}
-
-// A skater ends a tick as their skates left them, unless they've pushed for 20 ticks and got
-// nowhere. Then they may instead stand at a place nearby where they've already been.
-spec fn is_next(next: Skater, plain: Skater, history: [Snapshot]) -> Bool {
-  identical(next, plain)
-    or (identical(next, Skater { ..plain, position: next.position, velocity: Vector {} })
-      and plain.position.distance_to(next.position) < 1.5
-      and (any then in history { identical(then.skater.position, next.position) })
-      and history.size >= 20
-      and every then in history[history.size - 20..] {
-        then.skater.is_pushing and then.skater.position.distance_to(plain.position) <= 0.25
-      })
-}
-
-fn way_out(round: Round) -> F64 {
-  ahead = round.stops.first()?.route.get(8) else return 0.0
-  (ahead.center() - round.kitchen.center()).angle()
 }
