@@ -4,10 +4,7 @@ fn shortcut_at(place: Str, typed: Str) -> Shortcut? {
   shortcut_for(KeyEvent { key: typed, code: place }, edit listener)
 }
 
-test "skating south on a Colemak keyboard doesn't start the run over" {
-  expect shortcut_at("KeyS", "r") is none
-}
-
+// Colemak, for one, has R where S would be.
 test "no layout turns a steering key into a shortcut" {
   place = each("KeyW", "KeyA", "KeyS", "KeyD")
   for letter in u8('!')..=u8('~') { expect shortcut_at(place, "{Char(letter)}") is none }

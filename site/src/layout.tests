@@ -32,7 +32,13 @@ fn expect_inside_and_apart(tab: BrowserTab, selector: Str, outer: BoundingBox) {
   expect_apart(parts)
 }
 
-fn expect_room_to_skate(width: Int, height: Int, mornings_served: Int, progress: Str) {
+fn any_phone_on_its_side() -> (Int, Int) { each((640, 360), (667, 375), (800, 380), (932, 430)) }
+
+// Mar 16 has the longest caption.
+test "every phone on its side has room to skate" {
+  set_time_limit(5m)
+  (width, height) = any_phone_on_its_side()
+  (mornings_served, progress) = each((0, "5 rooms to go"), (3, "6 rooms to go"))
   tab = open_phone(width, height, wide_times(mornings_served))
   screen = screen_of(width, height)
   rink = tab.bounding_box(css("canvas"))
@@ -55,23 +61,9 @@ fn expect_room_to_skate(width: Int, height: Int, mornings_served: Int, progress:
   }
 }
 
-test "a phone on its side has a tall rink, with every room and the clock in view" {
-  expect_room_to_skate(800, 380, 0, "5 rooms to go")
-}
-
-fn any_phone() -> (Int, Int) { each((640, 360), (667, 375), (800, 380), (932, 430)) }
-
-// Mar 16 has the longest caption.
-test "every phone on its side has room to skate" {
-  set_time_limit(5m)
-  (width, height) = any_phone()
-  (mornings_served, progress) = each((0, "5 rooms to go"), (3, "6 rooms to go"))
-  expect_room_to_skate(width, height, mornings_served, progress)
-}
-
 test "every control is within reach on a phone on its side" {
   set_time_limit(5m)
-  (width, height) = any_phone()
+  (width, height) = any_phone_on_its_side()
   tab = open_phone(width, height, wide_times(8))
   screen = screen_of(width, height)
   for choice in ["Spring", "Mar 16 100.00"] {

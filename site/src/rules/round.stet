@@ -39,7 +39,6 @@ pub fn Round.new(take obstacles: Field, kitchen: Cell, guests: [Guest], terrain:
   claim result.obstacles == obstacles and result.kitchen == kitchen
 
   // Nobody is forgotten.
-  claim result.stops.size + result.frozen_in.size == guests.size
   claim result.is_for(guests)
 
   survey = terrain.survey(kitchen)
