@@ -1,3 +1,4 @@
+/* What a small window changes is under "Layouts" in style.css. */
 nav { display: flex; flex: 0 1 38rem; gap: 0.25rem; min-width: 0 }
 
 button {
@@ -20,13 +21,3 @@ small { color: inherit; font-size: 0.8em; opacity: 0.8 }
 button:enabled:hover { filter: brightness(1.25) }
 button:disabled { opacity: 0.5 }
 button[aria-current] { background: var(--gold); color: var(--night) }
-
-@media (max-width: 760px) {
-  nav { gap: 2px }
-  button { font-size: 0.7rem }
-}
-
-@media (max-height: 500px) and (min-aspect-ratio: 3/2) {
-  nav { gap: 2px }
-  button { font-size: 0.7rem }
-}

@@ -6,7 +6,7 @@ import ./rules/thaw { morning_count }
 import ./wording { date, seconds }
 
 pub view Calendar() {
-  <nav aria-label="Mornings">
+  <nav class="calendar" aria-label="Mornings">
     for day in 0..morning_count {
       <button
         class="plain"

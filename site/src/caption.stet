@@ -16,10 +16,10 @@ import ./wording { date, seconds, verdict }
 pub view Caption() {
   <div
     class="caption"
-    class.crowded={current_challenge.is_on}
+    class.in-challenge={current_challenge.is_on}
     class.running={game.is_run_under_way}
   >
-    <div role="status">
+    <div class="message" role="status">
       if current_challenge.is_link_damaged {
         <p class="warning">"This challenge link is damaged"</p>
       }

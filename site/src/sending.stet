@@ -53,7 +53,7 @@ view LinkForm(unsigned: Challenge, on.close) {
     @notice = if is_copied { "Copied." } else { "The browser refused, so copy the link by hand." }
   }
 
-  <form on.submit={await copy_link()}>
+  <form class="link-form" on.submit={await copy_link()}>
     <p>
       "Your {seconds(unsigned.ticks())} s on {date(unsigned.run.shift.day)} will be their ghost."
     </p>

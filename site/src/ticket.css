@@ -1,3 +1,4 @@
+/* What a small window changes is under "Layouts" in style.css. */
 .stopwatch { font-variant-numeric: tabular-nums }
 [role=timer] { margin: 0; font-size: 3.25rem; font-weight: 700; line-height: 1 }
 [role=timer]::after { content: " s"; font-size: 1.25rem; color: var(--frost) }
@@ -26,14 +27,3 @@ li i { margin-left: auto; font-style: normal; font-variant-numeric: tabular-nums
 .done { color: #1d7350 }
 .done span { text-decoration: line-through }
 .frozen { display: flex; gap: 0.5rem; margin: 0.5rem 0 0; color: #2c5f8a; font-size: 0.8rem }
-
-@media (max-width: 760px) {
-  [role=timer] { font-size: 2.25rem }
-}
-
-/* The clock stays in view while the ticket scrolls under it. */
-@media (max-height: 500px) and (min-aspect-ratio: 3/2) {
-  .stopwatch { display: contents }
-  [role=timer] { position: sticky; top: 0; z-index: 1; background: var(--night); font-size: 2.25rem }
-  .lead { flex: none; margin: 0 }
-}
