@@ -1,13 +1,25 @@
 import test_tabs { css, wait }
 import ./playing/keyboard { skate_round }
 import ./playing/opening { open_after, open_game, shrink_window }
-import ./playing/reading { calendar_row, clock, color_of, headline, lead }
+import ./playing/reading { calendar_row, clock, color_of, headline, lead, on_show, targets }
 import ./rules/head_waiter
 import ./rules/season { Season }
 import ./rules/vector { Vector }
 import ./wording { seconds }
 
 with test_tabs
+
+test "a first visit starts as README.md says" {
+  tab = open_game()
+  expect tab.address() == "/?hotel=11" and tab.is_visible("Hotel No. 11")
+  expect on_show(tab) == "Mar 13"
+    and headline(tab) == "Breakfast is ready, and the hotel is melting"
+  expect clock(tab) == "0.00" and targets(tab) == ["Head waiter 35.00"]
+  expect tab.texts(css(".ticket b")) == ["103", "106", "202", "302", "305", "Last"]
+  tab.key_down("down")
+  wait(500ms)
+  expect clock(tab) == "0.50" and headline(tab) == "5 rooms to go"
+}
 
 test "the pillar of ice is drawn in the middle of the hall" {
   tab = open_game()
